@@ -1,0 +1,23 @@
+// Tests of the whole server, which find each route by themselves.
+import server/access_test { Customer }
+import server/request_search
+import server/scenarios
+import ./scenes { log_in, new_member, reserve, with_server }
+
+with scenarios
+
+// Creates one member, and sends the requests that the tests below couldn't make up.
+fn set_up_customer(name: Str) -> Customer {
+  (boss, owner) = (log_in("boss"), new_member(name))
+  _ = reserve(boss, 10, 1, 5)
+  Customer { people: [owner], staff: [boss], staff_only: ["POST /reservations"] }
+}
+
+test "each route keeps members apart" {
+  set_time_limit(5m)
+  access_test.run(with_server, set_up_customer)
+}
+
+test "no sequence of requests breaks a rule" (seed: request_search.Seed) {
+  request_search.run(with_server, seed, set_up_customer)
+}

@@ -1,0 +1,33 @@
+// Helpers for the tests that run the real server on a simulated network, disk and clock. Each
+// scene begins on 2027-03-01, just after 09:00 UTC.
+import json
+import server/scenarios { Reply, TestClient, anonymous, as_user }
+import ./main
+
+pub fn with_server(scene: fn()) {
+  scenarios.run(main.main, settings: ["ADMIN_NAME=boss", "ADMIN_PASSWORD=boss password"], scene)
+}
+
+pub fn login_of(name: Str) -> Text {
+  json.object().put("name", name).put("password", "{name} password").finish()
+}
+
+pub fn log_in(name: Str) -> TestClient {
+  as_user(name).with_login(anonymous().post("/login", login_of(name)))
+}
+
+pub fn new_member(name: Str) -> TestClient {
+  as_user(name).with_login(anonymous().post("/join", login_of(name)))
+}
+
+pub fn march(day: Int) -> Text { "2027-03-{day.zero_pad(2)}" }
+
+// `first` and `last` are days of March.
+pub fn reserve(admin: TestClient, bytes: Int, first: Int, last: Int) -> Reply {
+  body = json.object()
+    .put("name", "quarter's end")
+    .put("bytes", bytes)
+    .put("first_day", march(first))
+    .put("last_day", march(last))
+  admin.post("/reservations", body.finish())
+}

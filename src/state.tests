@@ -1,0 +1,23 @@
+// These tests break each rule in `State.rules` on purpose. The routes never do, so nothing else
+// would notice if a rule were weakened or removed.
+
+fn march(day: Int) -> Date { Date.of(2027, 3, day) else panic("March has that day") }
+
+// Returns whether the rules let `user_id` make this edit at noon on March 10.
+fn is_allowed(before: State, user_id: Str, make_edit: fn(edit State)) -> Bool {
+  role = if user_id == "admin" { admin_role } else { 0 }
+  var after = copy before, tx = saved_state.fake_tx(user_id, march(10).start_of_day() + 12h, role)
+  make_edit(edit after)
+  saved_state.run_rules(before, after, edit tx)
+  tx.broken_rule is none
+}
+
+fn reserve(edit state: State, bytes: ByteCount, first: Int, last: Int) {
+  reservation = Reservation { name: "Q1", bytes, first_day: march(first), last_day: march(last) }
+  state.reservations.put("from {first}", reservation)
+}
+
+test "only an administrator manages room" {
+  expect is_allowed(State {}, "admin", state => reserve(edit state, 10, 20, 25))
+  expect not is_allowed(State {}, "ann", state => reserve(edit state, 10, 20, 25))
+}

@@ -1,0 +1,6 @@
+// The amounts that the server deals in.
+
+// A size, up to a pebibyte. Thousands of these can be added up in an Int.
+pub type ByteCount = Int where 1 <= it <= 1 << 50
+
+pub type Name = Text where 1 <= it.size <= 255
