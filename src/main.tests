@@ -1,4 +1,5 @@
 // Tests of the whole server, which find each route by themselves.
+import json
 import server/access_test { Customer }
 import server/request_search
 import server/scenarios
@@ -8,9 +9,13 @@ with scenarios
 
 // Creates one member, and sends the requests that the tests below couldn't make up.
 fn set_up_customer(name: Str) -> Customer {
-  (boss, owner) = (log_in("boss"), new_member(name))
+  password = "{name} password"
+  change = json.object().put("old_password", password).put("new_password", password).finish()
+  _ = new_member(name).post("/password", change)
+
+  (boss, owner) = (log_in("boss"), log_in(name))
   _ = reserve(boss, 10, 1, 5)
-  Customer { people: [owner], staff: [boss], staff_only: ["POST /reservations"] }
+  Customer { people: [owner], staff: [boss], staff_only: ["/members/*", "POST /reservations"] }
 }
 
 test "each route keeps members apart" {

@@ -17,7 +17,8 @@ pub fn log_in(name: Str) -> TestClient {
 }
 
 pub fn new_member(name: Str) -> TestClient {
-  as_user(name).with_login(anonymous().post("/join", login_of(name)))
+  expect log_in("boss").post("/members", login_of(name)).status() == 201
+  log_in(name)
 }
 
 pub fn march(day: Int) -> Text { "2027-03-{day.zero_pad(2)}" }
