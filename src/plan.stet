@@ -1,0 +1,133 @@
+// Projects disk use over time, and works out the longest lifetime that fits.
+import time
+
+pub type Day = time.DayNumber
+
+// Bytes that have to be kept from now until the end of `last_day`.
+pub data Guarantee { bytes: Size, last_day: Day }
+
+pub data Reserved { bytes: Size, first_day: Day, last_day: Day }
+
+// A reservation, and the guarantees that draw on it. They're inside its room, so on each day the
+// pool needs only the larger of the two. Ordinary guarantees are a pool with nothing reserved.
+pub data Pool { id: Text, reserved: Reserved? = none, guarantees: List<Guarantee> = [] }
+
+pub data Plan { capacity: Size, pools: List<Pool> }
+
+// The claims' own definitions. Keep them apart from the code, so that one slip can't change both.
+spec fn promised(guarantees: [Guarantee], day: Int) -> Int {
+  guarantees.sum(guarantee => if day <= guarantee.last_day { guarantee.bytes } else { 0 })
+}
+
+spec fn set_aside(reserved: Reserved?, day: Int) -> Int {
+  if reserved is some(room) and room.first_day <= day <= room.last_day { room.bytes } else { 0 }
+}
+
+spec fn needed(pool: Pool, day: Int) -> Int {
+  max(promised(pool.guarantees, day), set_aside(pool.reserved, day))
+}
+
+spec fn load(plan: Plan, day: Int) -> Int { plan.pools.sum(pool => needed(pool, day)) }
+
+spec fn fits(plan: Plan, day: Int) -> Bool { load(plan, day) <= plan.capacity }
+
+fn Pool.guaranteed_on(self, day: Day) -> Int {
+  claim result == promised(@guarantees, day)
+
+  @guarantees.sum(guarantee => if guarantee.last_day < day { 0 } else { Int(guarantee.bytes) })
+}
+
+// `reserved` is the reserved room that no guarantee is using.
+pub data Usage { guaranteed: Int = 0, reserved: Int = 0 }
+
+pub fn Plan.usage_on(self, day: Day) -> Usage {
+  claim result.guaranteed == @pools.sum(pool => promised(pool.guarantees, day))
+  claim result.guaranteed + result.reserved == load(self, day)
+
+  var usage = Usage {}
+  for pool in @pools {
+    guaranteed = pool.guaranteed_on(day)
+    usage.guaranteed += guaranteed
+    if pool.reserved is some(room) and room.first_day <= day <= room.last_day {
+      usage.reserved += max(room.bytes - guaranteed, 0)
+    }
+  }
+
+  usage
+}
+
+fn Plan.is_overfull_on(self, day: Day) -> Bool {
+  claim result == not fits(self, day)
+
+  usage = @usage_on(day)
+  usage.guaranteed + usage.reserved > @capacity
+}
+
+// Guarantees only ever end, so use rises only when a reservation opens. After `from`, those are
+// the only days to try, however far off `through` is.
+pub fn Plan.first_overfull_day(self, from: Day, through: Day) -> Day? {
+  require from <= through
+  claim if result is some(first) {
+    from <= first <= through
+      and not fits(self, first)
+      and every day in from..first { fits(self, day) }
+  }
+
+  claim if result is none {
+    every day in from..=through { fits(self, day) }
+  }
+
+  if @is_overfull_on(from) { return from }
+  var limit: Int = through + 1
+  for at, pool in @pools {
+    invariant from < limit <= through + 1
+    invariant limit > through or not fits(self, limit)
+    invariant every i in 0..at { opening_fits(self, @pools[i], from, limit) }
+
+    if pool.reserved is some(room)
+        and from < room.first_day < limit
+        and @is_overfull_on(room.first_day) {
+      limit = room.first_day
+    }
+  }
+
+  prove every day in from..limit { fits(self, day) } by { openings_suffice(self, from, limit, day) }
+  if limit <= through { limit } else { none }
+}
+
+spec fn opening_fits(plan: Plan, pool: Pool, from: Int, limit: Int) -> Bool {
+  room = pool.reserved else return true
+  not (from < room.first_day < limit) or fits(plan, room.first_day)
+}
+
+spec fn opens_on(pool: Pool, day: Int) -> Bool {
+  pool.reserved is some(room) and room.first_day == day
+}
+
+proof fn need_only_falls(pool: Pool, day: Int) {
+  claim opens_on(pool, day) or needed(pool, day) <= needed(pool, day - 1)
+}
+
+proof fn openings_suffice(plan: Plan, from: Int, limit: Int, day: Int) {
+  require from <= day < limit and fits(plan, from)
+  require every pool in plan.pools { opening_fits(plan, pool, from, limit) }
+  claim fits(plan, day)
+  decreases day - from
+
+  if day > from and every pool in plan.pools { not opens_on(pool, day) } {
+    openings_suffice(plan, from, limit, day - 1)
+    prove every pool in plan.pools { needed(pool, day) <= needed(pool, day - 1) } by {
+      need_only_falls(pool, day)
+    }
+
+    sum_le(plan.pools, pool => needed(pool, day), pool => needed(pool, day - 1))
+  }
+}
+
+// However reservations are counted, the disk is never promised to more bytes than it holds.
+pub proof fn guaranteed_files_fit_on_the_disk(plan: Plan, day: Int) {
+  require fits(plan, day)
+  claim plan.pools.sum(pool => promised(pool.guarantees, day)) <= plan.capacity
+
+  sum_le(plan.pools, pool => promised(pool.guarantees, day), pool => needed(pool, day))
+}
