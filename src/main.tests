@@ -13,14 +13,22 @@ fn set_up_customer(name: Str) -> Customer {
   change = json.object().put("old_password", password).put("new_password", password).finish()
   _ = new_member(name).post("/password", change)
 
-  (boss, owner) = (log_in("boss"), log_in(name))
+  (boss, owner, spare) = (log_in("boss"), log_in(name), log_in(name))
   _ = reserve(boss, 10, 1, 5)
-  Customer { people: [owner], staff: [boss], staff_only: ["/members/*", "POST /reservations"] }
+  Customer {
+    people: [owner],
+    staff: [boss],
+    staff_only: ["/members/*", "/capacity", "POST DELETE /reservations/*"],
+    leavers: [(spare, spare.new_request("POST", "/logout", ""))],
+  }
 }
 
 test "each route keeps members apart" {
   set_time_limit(5m)
-  access_test.run(with_server, set_up_customer)
+  access_test.run(with_server, set_up_customer, [
+    :shared_reply("GET /forecast"),
+    :shared_reply("GET /reservations"),
+  ])
 }
 
 test "no sequence of requests breaks a rule" (seed: request_search.Seed) {

@@ -1,14 +1,37 @@
-// The routes by which an administrator manages room.
+// The routes about room. An administrator sets the capacity and reserves parts of it, and any
+// member can see what that leaves.
 import error
 import json { Json }
 import time { Date }
-import server/http { Created, Reply, Request, Response, Staff }
+import server/http { Created, Reply, Request, Response, SignedIn, Staff }
 import server/verbs { Verbs }
 import ./state { database, Reservation }
-import ./units { ByteCount, Name }
+import ./refusals
+import ./units { ByteCount, end_of_time, Name }
+
+const max_current_reservations = 1_000
 
 pub fn add_routes(edit router: http.Router<Text>) {
+  router.write("PUT /capacity", set_capacity)
   router.write("POST /reservations", add_reservation)
+  router.read("GET /reservations", list_reservations)
+  router.write("DELETE /reservations/:id", cancel_reservation)
+  router.read("GET /forecast", forecast)
+}
+
+data Capacity is Json { bytes: ByteCount }
+
+fn set_capacity(admin: Staff<Text>, request: Request, capacity: Capacity) -> Response {
+  database.write(request, admin, (state, tx) => {
+    today = time.date(tx.now)
+    is_lower = capacity.bytes < state.capacity
+    state.capacity = capacity.bytes
+    if is_lower and state.first_overfull_day(today, end_of_time) is some(day) {
+      return refusals.no_room(day)
+    }
+
+    http.json_of(200, capacity)
+  })
 }
 
 data NewReservation is Json { name: Name, bytes: ByteCount, first_day: Date, last_day: Date }
@@ -23,10 +46,55 @@ fn add_reservation(admin: Staff<Text>, request: Request, new: NewReservation) ->
   NewReservation { name, bytes, first_day, last_day } = new
   error.check(first_day <= last_day, "last_day is before first_day", code: "bad_days")
   database.write(request, admin, (state, tx) => {
-    error.check(first_day >= time.date(tx.now), "first_day has passed", code: "bad_days")
+    today = time.date(tx.now)
+    error.check(first_day >= today, "first_day has passed", code: "bad_days")
+    if state.current_reservations(today).size >= max_current_reservations {
+      fail error.conflict("There are too many reservations.", code: "too_many_reservations")
+    }
+
     id = tx.new_id()
     reservation = Reservation { name, bytes, first_day, last_day }
     state.reservations.insert(id, reservation)
+    if state.first_overfull_day(first_day, last_day) is some(day) { return refusals.no_room(day) }
     Created(view(id, reservation)).respond()
+  })
+}
+
+data Reservations is Json { reservations: List<ReservationView> }
+
+fn list_reservations(_: SignedIn<Text>, request: Request) -> Reservations {
+  today = time.date(Clock.now())
+  current = database.read(request, state => state.current_reservations(today))
+  Reservations { reservations: current.map(((id, reservation)) => view(id, reservation)) }
+}
+
+fn cancel_reservation(admin: Staff<Text>, request: Request, id: Str) -> Response {
+  database.write(request, admin, (state, _) => {
+    _ = error.found(state.reservations.get(id))
+    state.reservations.remove(id)
+    http.empty(204)
+  })
+}
+
+type ForecastLength = Int where 1 <= it <= 366
+data Period is http.Query { from: Date?, days: ForecastLength = 120 }
+
+data DayView { day: Date, guaranteed: Int, reserved: Int, free: Int }
+data Forecast is Json { capacity: Int, days: List<DayView> }
+
+fn forecast(_: SignedIn<Text>, request: Request, period: Period) -> Forecast {
+  today = time.date(Clock.now())
+  first = period.from else today
+  error.check(first >= today, "from has passed", code: "bad_days")
+  last = error.check_field("days", first.plus_days(period.days - 1), "goes past the year 9999")
+  database.read(request, state => {
+    plan = state.plan(first)
+    days = first.through(last).map(day => {
+      usage = plan.usage_on(day.day_number())
+      free = plan.capacity - usage.guaranteed - usage.reserved
+      DayView { day, guaranteed: usage.guaranteed, reserved: usage.reserved, free }
+    })
+
+    Forecast { capacity: plan.capacity, days }
   })
 }

@@ -1,5 +1,5 @@
 import server/scenarios
-import ./scenes { log_in, march, new_member, reserve, with_server }
+import ./scenes { has_no_room, log_in, march, new_member, reserve, resize, with_server }
 
 with scenarios
 
@@ -13,5 +13,45 @@ test "only an administrator reserves room, and only for days to come" {
 
     scenarios.move_clock(24h)
     expect reserve(boss, 10, 1, 31).status() == 400
+  })
+}
+
+test "a reservation that doesn't fit names the day, and fits once another is canceled" {
+  with_server(() => {
+    boss = log_in("boss")
+    id = reserve(boss, 60, 25, 31).text_at("id")
+    expect has_no_room(reserve(boss, 41, 20, 28), 25)
+    expect boss.get("/reservations").int_at("reservations.size") == 1
+
+    expect boss.delete("/reservations/{id}").status() == 204
+    expect boss.delete("/reservations/{id}").status() == 404
+    expect reserve(boss, 41, 20, 28).status() == 201
+  })
+}
+
+test "capacity can't go below what's reserved, until the reservation has ended" {
+  with_server(() => {
+    boss = log_in("boss")
+    _ = reserve(boss, 60, 2, 3)
+    expect has_no_room(resize(boss, 59), 2)
+    expect boss.get("/forecast").int_at("capacity") == 100
+    expect resize(boss, 60).status() == 200
+
+    scenarios.move_clock(72h)
+    expect resize(boss, 1).status() == 200
+    expect boss.get("/reservations").int_at("reservations.size") == 0
+  })
+}
+
+test "any member sees the forecast" {
+  with_server(() => {
+    ann = new_member("ann")
+    _ = reserve(log_in("boss"), 60, 3, 3)
+    days = ann.get("/forecast?from={march(2)}&days=3")
+    expect days.json_at("days.1") == `{"day":"2027-03-03","guaranteed":0,"reserved":60,"free":40}`
+    expect days.int_at("days.0.free") == 100 and days.int_at("days.2.free") == 100
+    expect ann.get("/forecast").int_at("days.size") == 120
+    expect ann.get("/forecast?from=2027-02-28").status() == 400
+    expect ann.get("/forecast?from=9999-12-31&days=2").status() == 400
   })
 }

@@ -4,8 +4,16 @@ import json
 import server/scenarios { Reply, TestClient, anonymous, as_user }
 import ./main
 
+// The server's capacity is 100 bytes.
 pub fn with_server(scene: fn()) {
-  scenarios.run(main.main, settings: ["ADMIN_NAME=boss", "ADMIN_PASSWORD=boss password"], scene)
+  scenarios.run(main.main, settings: ["ADMIN_NAME=boss", "ADMIN_PASSWORD=boss password"], () => {
+    expect resize(log_in("boss"), 100).status() == 200
+    scene()
+  })
+}
+
+pub fn resize(admin: TestClient, bytes: Int) -> Reply {
+  admin.put("/capacity", json.object().put("bytes", bytes).finish())
 }
 
 pub fn login_of(name: Str) -> Text {
@@ -31,4 +39,8 @@ pub fn reserve(admin: TestClient, bytes: Int, first: Int, last: Int) -> Reply {
     .put("first_day", march(first))
     .put("last_day", march(last))
   admin.post("/reservations", body.finish())
+}
+
+pub fn has_no_room(reply: Reply, day: Int) -> Bool {
+  reply.status() == 409 and reply.text_at("first_unfit_day") == march(day)
 }

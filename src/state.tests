@@ -17,7 +17,19 @@ fn reserve(edit state: State, bytes: ByteCount, first: Int, last: Int) {
   state.reservations.put("from {first}", reservation)
 }
 
+fn empty() -> State { State { capacity: 100 } }
+
 test "only an administrator manages room" {
-  expect is_allowed(State {}, "admin", state => reserve(edit state, 10, 20, 25))
-  expect not is_allowed(State {}, "ann", state => reserve(edit state, 10, 20, 25))
+  expect is_allowed(empty(), "admin", state => reserve(edit state, 10, 20, 25))
+  expect not is_allowed(empty(), "ann", state => reserve(edit state, 10, 20, 25))
+  expect not is_allowed(empty(), "ann", state => state.capacity = 200)
+}
+
+test "reservations fit on every day" {
+  var before = empty()
+  reserve(edit before, 60, 20, 25)
+  expect is_allowed(before, "admin", state => reserve(edit state, 40, 15, 20))
+  expect not is_allowed(before, "admin", state => reserve(edit state, 41, 15, 20))
+  expect is_allowed(before, "admin", state => state.capacity = 60)
+  expect not is_allowed(before, "admin", state => state.capacity = 59)
 }
