@@ -131,3 +131,58 @@ pub proof fn guaranteed_files_fit_on_the_disk(plan: Plan, day: Int) {
 
   sum_le(plan.pools, pool => promised(pool.guarantees, day), pool => needed(pool, day))
 }
+
+// An offer that's `cut_short` lasts until the day before the one that it names.
+pub type Offer = in_full | cut_short(first_unfit_day: Day) | no_room_today
+
+// Whether `day` would still fit if one pool's guarantees for that day grew by `bytes`.
+spec fn has_room(plan: Plan, pool: Pool, bytes: Int, day: Int) -> Bool {
+  grown = max(promised(pool.guarantees, day) + bytes, set_aside(pool.reserved, day))
+  load(plan, day) - needed(pool, day) + grown <= plan.capacity
+}
+
+fn Plan.with_guarantee(self, pool: Size, guarantee: Guarantee) -> Plan {
+  require pool < @pools.size
+  claim every day: Int {
+    if day <= guarantee.last_day {
+      fits(result, day) == has_room(self, @pools[pool], guarantee.bytes, day)
+    } else {
+      fits(result, day) == fits(self, day)
+    }
+  }
+
+  var plan = copy self
+  plan.pools[pool].guarantees.push(guarantee)
+  plan
+}
+
+// Finds how much of `wanted` can be promised from `today` on, in the pool at that position.
+pub fn Plan.offer(self, pool: Size, today: Day, wanted: Guarantee) -> Offer {
+  require pool < @pools.size and today <= wanted.last_day
+  claim match result {
+    :in_full => every day in today..=wanted.last_day {
+      has_room(self, @pools[pool], wanted.bytes, day)
+    }
+    :cut_short(unfit) => today < unfit <= wanted.last_day
+      and not has_room(self, @pools[pool], wanted.bytes, unfit)
+      and every day in today..unfit { has_room(self, @pools[pool], wanted.bytes, day) }
+    :no_room_today => not has_room(self, @pools[pool], wanted.bytes, today)
+  }
+
+  // A flood is never turned away from its own room, whatever else has been promised.
+  claim if is_inside_reservation(@pools[pool], today, wanted)
+      and every day in today..=wanted.last_day { fits(self, day) } {
+    result is :in_full
+  }
+
+  unfit =
+    @with_guarantee(pool, wanted).first_overfull_day(today, wanted.last_day) else return :in_full
+  if unfit == today { :no_room_today } else { :cut_short(unfit) }
+}
+
+spec fn is_inside_reservation(pool: Pool, today: Int, wanted: Guarantee) -> Bool {
+  pool.reserved is some(room)
+    and room.first_day <= today
+    and wanted.last_day <= room.last_day
+    and promised(pool.guarantees, today) + wanted.bytes <= room.bytes
+}
