@@ -8,12 +8,16 @@ import server/http
 import server/members
 import server/saved_state
 import ./accounts
+import ./offers
+import ./owners
 import ./room
 import ./state { admin_role, database }
 
 fn add_routes(edit router: http.Router<Text>) {
   accounts.add_routes(edit router)
   room.add_routes(edit router)
+  offers.add_routes(edit router)
+  owners.add_routes(edit router)
   router.health("/healthz", () => true)
 }
 

@@ -3,7 +3,7 @@ import json
 import server/access_test { Customer }
 import server/request_search
 import server/scenarios
-import ./scenes { log_in, new_member, reserve, with_server }
+import ./scenes { ask, log_in, new_member, reserve, resize, with_server }
 
 with scenarios
 
@@ -14,7 +14,11 @@ fn set_up_customer(name: Str) -> Customer {
   _ = new_member(name).post("/password", change)
 
   (boss, owner, spare) = (log_in("boss"), log_in(name), log_in(name))
-  _ = reserve(boss, 10, 1, 5)
+
+  // The generated requests that came before this may have taken all the room.
+  _ = resize(boss, boss.get("/forecast?days=1").int_at("capacity") + 20)
+  flood = reserve(boss, 10, 1, 5).text_at("id")
+  _ = ask(owner, size: 5, days: 2, reservation: flood)
   Customer {
     people: [owner],
     staff: [boss],
@@ -26,6 +30,7 @@ fn set_up_customer(name: Str) -> Customer {
 test "each route keeps members apart" {
   set_time_limit(5m)
   access_test.run(with_server, set_up_customer, [
+    :shared_input("POST /files", "reservation"),
     :shared_reply("GET /forecast"),
     :shared_reply("GET /reservations"),
   ])

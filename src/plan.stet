@@ -132,8 +132,7 @@ pub proof fn guaranteed_files_fit_on_the_disk(plan: Plan, day: Int) {
   sum_le(plan.pools, pool => promised(pool.guarantees, day), pool => needed(pool, day))
 }
 
-// An offer that's `cut_short` lasts until the day before the one that it names.
-pub type Offer = in_full | cut_short(first_unfit_day: Day) | no_room_today
+pub data Offer { last_day: Day, first_unfit_day: Day? = none }
 
 // Whether `day` would still fit if one pool's guarantees for that day grew by `bytes`.
 spec fn has_room(plan: Plan, pool: Pool, bytes: Int, day: Int) -> Bool {
@@ -157,27 +156,33 @@ fn Plan.with_guarantee(self, pool: Size, guarantee: Guarantee) -> Plan {
 }
 
 // Finds how much of `wanted` can be promised from `today` on, in the pool at that position.
-pub fn Plan.offer(self, pool: Size, today: Day, wanted: Guarantee) -> Offer {
+pub fn Plan.offer(self, pool: Size, today: Day, wanted: Guarantee) -> Offer? {
   require pool < @pools.size and today <= wanted.last_day
-  claim match result {
-    :in_full => every day in today..=wanted.last_day {
-      has_room(self, @pools[pool], wanted.bytes, day)
+  claim (result is none) == not has_room(self, @pools[pool], wanted.bytes, today)
+  claim if result is some(offer) {
+    today <= offer.last_day <= wanted.last_day
+      and every day in today..=offer.last_day { has_room(self, @pools[pool], wanted.bytes, day) }
+  }
+
+  // It's all that was wanted, or else it names the next day, which wouldn't fit.
+  claim if result is some(offer) {
+    match offer.first_unfit_day {
+      none => offer.last_day == wanted.last_day
+      some(unfit) => unfit == offer.last_day + 1
+        and unfit <= wanted.last_day
+        and not has_room(self, @pools[pool], wanted.bytes, unfit)
     }
-    :cut_short(unfit) => today < unfit <= wanted.last_day
-      and not has_room(self, @pools[pool], wanted.bytes, unfit)
-      and every day in today..unfit { has_room(self, @pools[pool], wanted.bytes, day) }
-    :no_room_today => not has_room(self, @pools[pool], wanted.bytes, today)
   }
 
   // A flood is never turned away from its own room, whatever else has been promised.
   claim if is_inside_reservation(@pools[pool], today, wanted)
       and every day in today..=wanted.last_day { fits(self, day) } {
-    result is :in_full
+    result is some(offer) and offer.last_day == wanted.last_day
   }
 
-  unfit =
-    @with_guarantee(pool, wanted).first_overfull_day(today, wanted.last_day) else return :in_full
-  if unfit == today { :no_room_today } else { :cut_short(unfit) }
+  unfit = @with_guarantee(pool, wanted).first_overfull_day(today, wanted.last_day)
+    else return Offer { last_day: wanted.last_day }
+  if unfit == today { none } else { Offer { last_day: unfit - 1, first_unfit_day: unfit } }
 }
 
 spec fn is_inside_reservation(pool: Pool, today: Int, wanted: Guarantee) -> Bool {

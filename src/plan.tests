@@ -36,17 +36,20 @@ test "a file inside a reservation counts once, and gives the room back when its 
 
 test "an offer stops the day before a reservation that it can't share the disk with" {
   plan = plan_of([ordinary(20, 15), flood(50, 10, 20)])
-  expect plan.offer(0, 0, Guarantee { bytes: 30, last_day: 30 }) == :in_full
-  expect plan.offer(0, 0, Guarantee { bytes: 31, last_day: 30 }) == :cut_short(10)
-  expect plan.offer(0, 0, Guarantee { bytes: 31, last_day: 10 }) == :cut_short(10)
-  expect plan.offer(0, 0, Guarantee { bytes: 80, last_day: 9 }) == :in_full
-  expect plan.offer(0, 0, Guarantee { bytes: 81, last_day: 9 }) == :no_room_today
+  expect plan.offer(0, 0, Guarantee { bytes: 30, last_day: 30 }) == Offer { last_day: 30 }
+  expect plan.offer(0, 0, Guarantee { bytes: 31, last_day: 30 })
+    == Offer { last_day: 9, first_unfit_day: 10 }
+  expect plan.offer(0, 0, Guarantee { bytes: 31, last_day: 10 })
+    == Offer { last_day: 9, first_unfit_day: 10 }
+  expect plan.offer(0, 0, Guarantee { bytes: 80, last_day: 9 }) == Offer { last_day: 9 }
+  expect plan.offer(0, 0, Guarantee { bytes: 81, last_day: 9 }) is none
 }
 
 test "a file that draws on a reservation may also use room that's free" {
   plan = plan_of([ordinary(20, 15), flood(50, 10, 20), flood(90, 21, 30)])
-  expect plan.offer(0, 10, Guarantee { bytes: 80, last_day: 20 }) == :no_room_today
-  expect plan.offer(1, 10, Guarantee { bytes: 80, last_day: 20 }) == :in_full
-  expect plan.offer(1, 10, Guarantee { bytes: 81, last_day: 20 }) == :no_room_today
-  expect plan.offer(1, 10, Guarantee { bytes: 11, last_day: 25 }) == :cut_short(21)
+  expect plan.offer(0, 10, Guarantee { bytes: 80, last_day: 20 }) is none
+  expect plan.offer(1, 10, Guarantee { bytes: 80, last_day: 20 }) == Offer { last_day: 20 }
+  expect plan.offer(1, 10, Guarantee { bytes: 81, last_day: 20 }) is none
+  expect plan.offer(1, 10, Guarantee { bytes: 11, last_day: 25 })
+    == Offer { last_day: 20, first_unfit_day: 21 }
 }

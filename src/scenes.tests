@@ -44,3 +44,9 @@ pub fn reserve(admin: TestClient, bytes: Int, first: Int, last: Int) -> Reply {
 pub fn has_no_room(reply: Reply, day: Int) -> Bool {
   reply.status() == 409 and reply.text_at("first_unfit_day") == march(day)
 }
+
+pub fn ask(member: TestClient, size: Int, days: Int, reservation: Str? = none) -> Reply {
+  var body = json.object().put("name", "{member.name}.csv").put("size", size).put("days", days)
+  if reservation is some(id) { body = body.put("reservation", id) }
+  member.post("/files", body.finish())
+}

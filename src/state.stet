@@ -2,10 +2,12 @@
 import time { Date }
 import server/saved_state { Tx }
 import server/store
-import ./plan { Plan, Pool, Reserved }
+import ./file { File, ordinary_pool }
+import ./plan { Guarantee, Offer, Plan, Pool, Reserved }
 import ./units { ByteCount, end_of_time, Name }
 
 pub const admin_role = 1
+const max_files_per_member = 10_000
 
 // Room that's set aside for a flood of uploads, on each day from the first to the last.
 pub data Reservation { name: Name, bytes: ByteCount, first_day: Date, last_day: Date }
@@ -18,8 +20,23 @@ pub ReservationIndexes is store.Indexes<Text, Reservation> {
   }
 }
 
+pub data FileIndexes {
+  owner: store.Index<Text>,
+  guarantee: store.Index<(Date, Text)>,  // the bytes that end on each day, in each pool
+  deadline: store.Due,
+}
+
+pub FileIndexes is store.Indexes<Text, File> {
+  fn add_keys(edit self, _id: Text, file: File) {
+    @owner.add(file.owner)
+    @guarantee.add_amount((file.guaranteed_through, file.pool), file.size)
+    @deadline.add(file.deadline())
+  }
+}
+
 pub type State {
   pub capacity: Size = 0,
+  pub files: store.Table<Text, File, store.InMemory, FileIndexes> = store.Table(),
   pub reservations: store.Table<Text, Reservation, store.InMemory, ReservationIndexes> =
     store.Table(),
 }
@@ -35,19 +52,36 @@ pub fn State.current_reservations(self, today: Date) -> List<(Text, Reservation)
 
 // All that's promised for today or later. It says nothing true of earlier days.
 pub fn State.plan(self, today: Date) -> Plan {
-  pools = @current_reservations(today).map(((id, reservation)) => {
-    Reservation { bytes, first_day, last_day, .. } = reservation
-    Pool {
-      id,
-      reserved: Reserved {
-        bytes,
-        first_day: first_day.day_number(),
-        last_day: last_day.day_number(),
-      },
+  var pools = Map<Text, Pool>()
+  pools[ordinary_pool] = Pool { id: ordinary_pool }
+  for (id, Reservation { bytes, first_day, last_day, .. }) in @current_reservations(today) {
+    reserved = Reserved {
+      bytes,
+      first_day: first_day.day_number(),
+      last_day: last_day.day_number(),
     }
-  })
 
-  Plan { capacity: @capacity, pools }
+    pools[id] = Pool { id, reserved }
+  }
+
+  // This hops from one of the index's totals to the next, so a flood of files doesn't slow it.
+  var next = @files.all_by(it => it.guarantee).from(today).limit(1).values()
+  while next.pop() is some(file) {
+    key = (file.guaranteed_through, file.pool)
+    bytes = @files.sum_by(it => it.guarantee, key)
+    edit pool = pools.get_or_insert(file.pool, Pool { id: file.pool })
+    pool.guarantees.push(Guarantee { bytes, last_day: file.guaranteed_through.day_number() })
+    next = @files.all_by(it => it.guarantee).after(key).limit(1).values()
+  }
+
+  Plan { capacity: @capacity, pools: pools.values() }
+}
+
+// `pool` is the ordinary one, or a current reservation's.
+pub fn State.offer(self, pool: Str, bytes: ByteCount, today: Date, last_wanted: Date) -> Offer? {
+  plan = @plan(today)
+  position = plan.pools.find_where(each => each.id == pool) else panic("the plan has that pool")
+  plan.offer(position, today.day_number(), Guarantee { bytes, last_day: last_wanted.day_number() })
 }
 
 // The first of these days on which guarantees and reservations exceed capacity.
@@ -64,7 +98,8 @@ pub State is saved_state.Stored {
   keeps_members = true
 
   fn rules(before: State, after: State, edit tx: Tx) {
-    State { capacity, reservations } = after  // A new field won't compile until it's listed here.
+    // A new field won't compile until it's listed here.
+    State { capacity, files, reservations } = after
     today = time.date(tx.now)
 
     is_room_unchanged = capacity == before.capacity
@@ -79,9 +114,27 @@ pub State is saved_state.Stored {
       after.fits(max(today, reservation.first_day), reservation.last_day)
     })
 
+    guarantees_fit = files.all_new_values(
+      before.files,
+      file => (file.guaranteed_through, file.size, file.pool),
+      ((last_day, _, _)) => after.fits(today, last_day),
+    )
+
     tx.guard_rule(
       "guarantees and reservations fit on every day",
-      capacity_suffices and reservations_fit,
+      capacity_suffices and reservations_fit and guarantees_fit,
+    )
+
+    within_quota = files.all_new_values(
+      before.files,
+      file => file.owner,
+      owner => files.count_by(it => it.owner, owner) <= max_files_per_member,
+    )
+
+    tx.guard_rule(
+      "a member's files are within quota",
+      within_quota,
+      message: "You have too many files.",
     )
   }
 }

@@ -1,5 +1,6 @@
 // These tests break each rule in `State.rules` on purpose. The routes never do, so nothing else
 // would notice if a rule were weakened or removed.
+import ./file { Stage }
 
 fn march(day: Int) -> Date { Date.of(2027, 3, day) else panic("March has that day") }
 
@@ -32,4 +33,33 @@ test "reservations fit on every day" {
   expect not is_allowed(before, "admin", state => reserve(edit state, 41, 15, 20))
   expect is_allowed(before, "admin", state => state.capacity = 60)
   expect not is_allowed(before, "admin", state => state.capacity = 59)
+}
+
+fn offered(size: ByteCount, last_day: Int) -> File {
+  stage = Stage.new_offer(march(10).start_of_day() + 12h, march(last_day))
+  File {
+    owner: "ann",
+    name: "q1.csv",
+    size,
+    guaranteed_through: march(last_day),
+    pool: ordinary_pool,
+    stage,
+  }
+}
+
+test "a guarantee fits on each of its days" {
+  var before = empty()
+  reserve(edit before, 60, 20, 25)
+  before.files.put("a", offered(41, 19))
+  expect is_allowed(before, "ann", state => state.files.put("b", offered(40, 31)))
+  expect not is_allowed(before, "ann", state => state.files.put("b", offered(60, 10)))
+  expect not is_allowed(before, "ann", state => state.files.put("a", offered(41, 20)))
+}
+
+test "a member has at most 10,000 files" {
+  var before = State { capacity: 20_000 }
+  for i in 0..9_999 { before.files.put("{i}", offered(1, 10)) }
+  expect is_allowed(before, "ann", state => state.files.put("a", offered(1, 10)))
+  before.files.put("a", offered(1, 10))
+  expect not is_allowed(before, "ann", state => state.files.put("b", offered(1, 10)))
 }

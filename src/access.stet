@@ -1,0 +1,13 @@
+// Who may reach a file. Handlers look files up by id only through these functions.
+import error
+import ./file { File }
+import ./state { State }
+
+// Someone else's file gets 404, as if it didn't exist.
+pub fn own_file(state: State, member: Str, id: Str, now: Moment) -> File {
+  claim if succeeds { result.owner == member }
+
+  file = error.found(state.files.get(id))
+  if file.owner != member or file.has_lapsed(now) { fail error.not_found() }
+  file
+}

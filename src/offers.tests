@@ -1,0 +1,79 @@
+import tasks
+import server/scenarios
+import ./scenes { ask, has_no_room, log_in, march, new_member, reserve, resize, with_server }
+
+with scenarios
+
+test "an offer that's shorter than requested names the first day that wouldn't fit" {
+  with_server(() => {
+    ann = new_member("ann")
+    _ = reserve(log_in("boss"), 70, 25, 31)
+
+    full = ask(ann, size: 30, days: 28)
+    expect full.text_at("guaranteed_through") == march(29) and not full.contains("first_unfit_day")
+
+    short = ask(ann, size: 1, days: 28)
+    expect short.status() == 201 and short.text_at("guaranteed_through") == march(24)
+    expect short.text_at("first_unfit_day") == march(25)
+
+    expect has_no_room(ask(ann, size: 70, days: 1), 1)
+  })
+}
+
+test "an administrator can't take back room that was offered" {
+  with_server(() => {
+    (boss, ann) = (log_in("boss"), new_member("ann"))
+    for _ in 0..2 { _ = ask(ann, size: 30, days: 9) }
+    expect has_no_room(reserve(boss, 41, 10, 20), 10)
+    expect has_no_room(resize(boss, 59), 1)
+    expect reserve(boss, 100, 11, 20).status() == 201
+  })
+}
+
+test "a reservation's room goes only to files that name it while it's open" {
+  with_server(() => {
+    (boss, ann) = (log_in("boss"), new_member("ann"))
+    flood = reserve(boss, 80, 3, 9).text_at("id")
+    expect ask(ann, 80, 2, reservation: flood).text_at("error") == "reservation_not_open"
+    expect ask(ann, 80, 2, reservation: "unknown").status() == 404
+
+    scenarios.move_clock(48h)
+    expect has_no_room(ask(ann, 21, 2), 3)
+    expect ask(ann, 20, 2).status() == 201
+    expect ask(ann, 80, 2, reservation: flood).text_at("guaranteed_through") == march(5)
+
+    // The guarantee outlives the reservation that it drew on.
+    expect boss.delete("/reservations/{flood}").status() == 204
+    expect has_no_room(ask(ann, 1, 2), 3)
+  })
+}
+
+test "an offer holds its room until it's declined or an hour has passed" {
+  with_server(() => {
+    ann = new_member("ann")
+    declined = ask(ann, size: 100, days: 5).text_at("id")
+    expect ann.delete("/files/{declined}").status() == 204
+
+    ignored = ask(ann, size: 100, days: 5).text_at("id")
+    scenarios.wait(59m, jumps: 2)
+    expect has_no_room(ask(ann, size: 1, days: 5), 1)
+    scenarios.wait(61s)
+    expect ann.get("/files/{ignored}").status() == 404
+    expect ask(ann, size: 100, days: 5).status() == 201
+  })
+}
+
+test "when several callers want the same room at once, one gets it" {
+  with_server(() => {
+    (boss, ann, bo) = (log_in("boss"), new_member("ann"), new_member("bo"))
+    replies = simulate(only: [], () => tasks.map_index(4, i => match i {
+      0 => ask(ann, size: 60, days: 5)
+      1 => ask(bo, size: 60, days: 5)
+      2 => reserve(boss, 60, 1, 5)
+      else => resize(boss, 50)
+    }))
+
+    expect replies.count(reply => has_no_room(reply, 1)) == 3
+    expect replies.count(reply => reply.status() is 200 | 201) == 1
+  })
+}

@@ -1,0 +1,31 @@
+// How a file is shown to its owner.
+import json { Json }
+import time { Date }
+import ./file { File, ordinary_pool }
+
+pub type Status = offered
+
+pub data FileView {
+  id: Text,
+  name: Text,
+  size: Int,
+  status: Status,
+  guaranteed_through: Date,
+  first_unfit_day: Date? = none,  // only in an offer that's shorter than was asked for
+  upload_by: Moment?,
+  reservation: Text?,
+}
+
+pub FileView is Json
+
+pub fn FileView.new(id: Str, file: File) -> FileView {
+  FileView {
+    id,
+    name: file.name,
+    size: file.size,
+    status: :offered,
+    guaranteed_through: file.guaranteed_through,
+    upload_by: file.deadline(),
+    reservation: if file.pool == ordinary_pool { none } else { file.pool },
+  }
+}
