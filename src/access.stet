@@ -1,5 +1,6 @@
 // Who may reach a file. Handlers look files up by id only through these functions.
 import error
+import server/attachments
 import ./file { File }
 import ./state { State }
 
@@ -10,4 +11,11 @@ pub fn own_file(state: State, member: Str, id: Str, now: Moment) -> File {
   file = error.found(state.files.get(id))
   if file.owner != member or file.has_lapsed(now) { fail error.not_found() }
   file
+}
+
+// An id can't be guessed, so any member who has one may have the file's name and contents.
+pub fn shared_file(state: State, id: Str) -> (Text, attachments.File) {
+  file = error.found(state.files.get(id))
+  :stored(contents) = file.stage else fail error.not_found()
+  (file.name, contents)
 }

@@ -1,14 +1,16 @@
 // A file's life: it's offered a lifetime, its bytes arrive, it's guaranteed, and then it lingers.
 import time { Date }
+import server/attachments
 import ./units { ByteCount, Name }
 
 // An offer holds room that others could use, so it lapses if it isn't taken up.
 const time_to_begin_upload = 1h
+const time_to_finish_upload = 24h
 
 // The pool of the files that draw on no reservation.
 pub const ordinary_pool = ""
 
-pub type Stage = offered(deadline: Moment)
+pub type Stage = offered(deadline: Moment) | uploading(deadline: Moment) | stored(attachments.File)
 
 pub data File {
   owner: Text,
@@ -17,6 +19,7 @@ pub data File {
   guaranteed_through: Date,
   pool: Text,  // a reservation's id, or `ordinary_pool`
   stage: Stage,
+  upload_attempts: Int = 0,  // Only the latest may finish.
 }
 
 // No room is held after a guarantee ends, so no upload may go on past that.
@@ -28,10 +31,21 @@ pub fn Stage.new_offer(now: Moment, guaranteed_through: Date) -> Stage {
   :offered(deadline_within(guaranteed_through, now + time_to_begin_upload))
 }
 
+// Trying again doesn't move the deadline.
+pub fn File.begin_upload(edit self, now: Moment) {
+  @upload_attempts += 1
+  if @stage is :offered(_) {
+    @stage = :uploading(deadline_within(@guaranteed_through, now + time_to_finish_upload))
+  }
+}
+
+pub fn File.is_stored(self) -> Bool { @stage is :stored(_) }
+
 // When its offer lapses, or none once it's stored.
 pub fn File.deadline(self) -> Moment? {
   match @stage {
-    :offered(deadline) => deadline
+    :offered(deadline) | :uploading(deadline) => deadline
+    :stored(_) => none
   }
 }
 

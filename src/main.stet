@@ -2,6 +2,7 @@
 import cores
 import settings
 import system
+import server/attachments
 import server/auth
 import server/config
 import server/http
@@ -12,11 +13,18 @@ import ./offers
 import ./owners
 import ./room
 import ./state { admin_role, database }
+import ./transfers
+
+// Capacity is the only limit on a member's bytes.
+const store_options = saved_state.Options {
+  files: attachments.Options { max_bytes_per_owner: system.no_limit },
+}
 
 fn add_routes(edit router: http.Router<Text>) {
   accounts.add_routes(edit router)
   room.add_routes(edit router)
   offers.add_routes(edit router)
+  transfers.add_routes(edit router)
   owners.add_routes(edit router)
   router.health("/healthz", () => true)
 }
@@ -33,7 +41,7 @@ pub fn main() {
 
   // Check the settings first, since opening the data may upgrade it, and that can't be undone.
   http_config.validate(host)
-  with saved_state.Store = database.open() {
+  with saved_state.Store = database.open(store_options) {
     members.add_admin_from_env("ADMIN_NAME", "ADMIN_PASSWORD", database, role: admin_role)
     cores.each(config.core_count(port), _ => {
       http.serve(

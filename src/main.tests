@@ -3,7 +3,7 @@ import json
 import server/access_test { Customer }
 import server/request_search
 import server/scenarios
-import ./scenes { ask, log_in, new_member, reserve, resize, with_server }
+import ./scenes { ask, log_in, new_member, reserve, resize, send, with_server }
 
 with scenarios
 
@@ -16,9 +16,12 @@ fn set_up_customer(name: Str) -> Customer {
   (boss, owner, spare) = (log_in("boss"), log_in(name), log_in(name))
 
   // The generated requests that came before this may have taken all the room.
-  _ = resize(boss, boss.get("/forecast?days=1").int_at("capacity") + 20)
+  _ = resize(boss, boss.get("/forecast?days=1").int_at("capacity") + 50)
   flood = reserve(boss, 10, 1, 5).text_at("id")
   _ = ask(owner, size: 5, days: 2, reservation: flood)
+  id = ask(owner, size: name.size, days: 1).text_at("id")
+  _ = send(owner, id, name)
+  _ = owner.get("/files/{id}/content")
   Customer {
     people: [owner],
     staff: [boss],
@@ -31,6 +34,7 @@ test "each route keeps members apart" {
   set_time_limit(5m)
   access_test.run(with_server, set_up_customer, [
     :shared_input("POST /files", "reservation"),
+    :shared_input("GET /files/:id/content", "id"),
     :shared_reply("GET /forecast"),
     :shared_reply("GET /reservations"),
   ])

@@ -50,3 +50,14 @@ pub fn ask(member: TestClient, size: Int, days: Int, reservation: Str? = none) -
   if reservation is some(id) { body = body.put("reservation", id) }
   member.post("/files", body.finish())
 }
+
+pub fn send(member: TestClient, id: Str, contents: Str) -> Reply {
+  member.call_with_bytes("PUT", "/files/{id}/content", contents)
+}
+
+// Uploads a file, and returns its id.
+pub fn store(member: TestClient, size: Int, days: Int) -> Text {
+  id = ask(member, size, days).text_at("id")
+  expect send(member, id, "x".repeat(size)).status() == 200
+  id
+}

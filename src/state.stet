@@ -96,11 +96,21 @@ fn State.fits(self, from: Date, through: Date) -> Bool {
 
 pub State is saved_state.Stored {
   keeps_members = true
+  keeps_files = true
 
   fn rules(before: State, after: State, edit tx: Tx) {
     // A new field won't compile until it's listed here.
     State { capacity, files, reservations } = after
     today = time.date(tx.now)
+
+    guarantees_stand = files.all_changes(before.files, (_, old_file, new_file) => {
+      was = old_file else return true
+      if not was.is_stored() or was.guaranteed_through < today { return true }
+      if new_file is some(file) { file == was } else { was.owner == tx.user_id }
+    })
+
+    kept_guarantees = tx.keeps_rule("only its owner ends a file's guarantee", guarantees_stand)
+    proved require kept_guarantees
 
     is_room_unchanged = capacity == before.capacity
       and reservations.all_changes(before.reservations, (_, _, _) => false)

@@ -1,5 +1,6 @@
 // These tests break each rule in `State.rules` on purpose. The routes never do, so nothing else
 // would notice if a rule were weakened or removed.
+import server/attachments
 import ./file { Stage }
 
 fn march(day: Int) -> Date { Date.of(2027, 3, day) else panic("March has that day") }
@@ -62,4 +63,17 @@ test "a member has at most 10,000 files" {
   expect is_allowed(before, "ann", state => state.files.put("a", offered(1, 10)))
   before.files.put("a", offered(1, 10))
   expect not is_allowed(before, "ann", state => state.files.put("b", offered(1, 10)))
+}
+
+fn stored(size: ByteCount, last_day: Int) -> File {
+  File { ..offered(size, last_day), stage: :stored(attachments.fake_file("x".repeat(size))) }
+}
+
+test "only its owner ends a file's guarantee" {
+  var before = empty()
+  before.files.put("a", stored(5, 10))
+  expect is_allowed(before, "ann", state => state.files.remove("a"))
+  expect not is_allowed(before, each("bo", "admin", ""), state => state.files.remove("a"))
+  expect not is_allowed(before, "ann", state => state.files.put("a", stored(5, 9)))
+  expect not is_allowed(before, "ann", state => state.files.put("a", offered(5, 10)))
 }

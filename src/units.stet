@@ -1,8 +1,10 @@
 // The amounts that the server deals in.
 import time { Date }
 
-// A size, up to a pebibyte. Thousands of these can be added up in an Int.
-pub type ByteCount = Int where 1 <= it <= 1 << 50
+// A pebibyte. Thousands of these can be added up in an Int.
+pub const max_byte_count = 1 << 50
+
+pub type ByteCount = Int where 1 <= it <= max_byte_count
 
 pub type Name = Text where 1 <= it.size <= 255
 

@@ -3,7 +3,7 @@ import json { Json }
 import time { Date }
 import ./file { File, ordinary_pool }
 
-pub type Status = offered
+pub type Status = offered | uploading | guaranteed
 
 pub data FileView {
   id: Text,
@@ -14,6 +14,7 @@ pub data FileView {
   first_unfit_day: Date? = none,  // only in an offer that's shorter than was asked for
   upload_by: Moment?,
   reservation: Text?,
+  sha256: Text?,
 }
 
 pub FileView is Json
@@ -23,9 +24,18 @@ pub fn FileView.new(id: Str, file: File) -> FileView {
     id,
     name: file.name,
     size: file.size,
-    status: :offered,
+    status: status_of(file),
     guaranteed_through: file.guaranteed_through,
     upload_by: file.deadline(),
     reservation: if file.pool == ordinary_pool { none } else { file.pool },
+    sha256: if file.stage is :stored(contents) { contents.sha256 } else { none },
+  }
+}
+
+fn status_of(file: File) -> Status {
+  match file.stage {
+    :offered(_) => :offered
+    :uploading(_) => :uploading
+    :stored(_) => :guaranteed
   }
 }

@@ -1,0 +1,104 @@
+// The routes that move a file's bytes.
+import error
+import server/attachments
+import server/http { Request, SignedIn }
+import server/rules
+import server/saved_state { Tx }
+import server/verbs { Verbs }
+import ./access
+import ./file { File }
+import ./state { database, State }
+import ./units { max_byte_count }
+import ./views { FileView }
+
+pub fn add_routes(edit router: http.Router<Text>) {
+  router.with(http.Options { max_body: max_byte_count, stream_body: true }, group => {
+    group.write_stream("PUT /files/:id/content", upload)
+  })
+
+  router.stream("GET /files/:id/content", download)
+}
+
+fn wrong_size() -> error.Error {
+  error.bad_request("The body isn't the size that the offer was for.", code: "wrong_size")
+}
+
+fn abandoned() -> error.Error {
+  error.conflict("The offer has ended, or a later upload took it over.", code: "abandoned")
+}
+
+data BodySize is http.Header { content_length: Int? }
+
+fn upload(
+  caller: SignedIn<Text>,
+  edit out: http.Stream,
+  id: Str,
+  request: Request,
+  body: BodySize,
+) {
+  begun =
+    database.change(caller, (state, tx) => begin_upload(edit state, tx, id, body.content_length))
+
+  // Room is held for one copy of the file, so bytes that nobody wants any more mustn't keep coming.
+  out.abort_unless(
+    5s,
+    () => database.state().files.get(id)?.upload_attempts == begun.upload_attempts,
+    stream => receive(caller, edit stream, request, id, begun),
+  ) catch e {
+    fail if e.log_tag() == "lapsed" { abandoned() } else { e }
+  }
+}
+
+fn begin_upload(edit state: State, tx: Tx, id: Str, declared_size: Int?) -> File {
+  var file = access.own_file(state, tx.user_id, id, tx.now)
+  if declared_size is some(size) and size != file.size { fail wrong_size() }
+
+  // `receive` refuses this, unless it's a repeat under the same idempotency key.
+  if file.is_stored() { return file }
+
+  file.begin_upload(tx.now)
+  state.files.put(id, file)
+  file
+}
+
+fn receive(caller: SignedIn<Text>, edit out: http.Stream, request: Request, id: Str, begun: File) {
+  attachments.receive(
+    request,
+    rules.caller(caller),
+    database.upload_folder(),
+    begun.size,
+    edit out,
+    database,
+    (state, tx) => awaited_file(state, tx, id, begun).owner,
+    (state, tx, contents) => {
+      var file = awaited_file(state, tx, id, begun)
+      if contents.blob.size != file.size { fail wrong_size() }
+      file.stage = :stored(contents)
+      state.files.put(id, file)
+      http.json_of(200, FileView(id, file))
+    },
+  )
+}
+
+// Fails unless the file is still waiting for the upload that left it as `begun`.
+fn awaited_file(state: State, tx: Tx, id: Str, begun: File) -> File {
+  file = access.own_file(state, tx.user_id, id, tx.now)
+  if file.is_stored() {
+    fail error.conflict("It has been uploaded.", code: "already_uploaded")
+  }
+
+  if file.upload_attempts != begun.upload_attempts { fail abandoned() }
+  file
+}
+
+fn download(_: SignedIn<Text>, edit out: http.Stream, id: Str, request: Request) {
+  (name, contents) = access.shared_file(database.state(), id)
+  attachments.send(
+    request,
+    database.upload_folder(),
+    contents,
+    "application/octet-stream",
+    name,
+    edit out,
+  )
+}

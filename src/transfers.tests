@@ -1,0 +1,86 @@
+import tasks
+import server/scenarios { anonymous, move_clock, wait }
+import ./scenes { ask, log_in, new_member, send, store, with_server }
+
+with scenarios
+
+test "any member who has its id can download a file, until its owner deletes it" {
+  with_server(() => {
+    (ann, bo) = (new_member("ann"), new_member("bo"))
+    id = ask(ann, size: 11, days: 3).text_at("id")
+    expect bo.get("/files/{id}/content").status() == 404
+    expect send(ann, id, "north,12345").text_at("status") == "guaranteed"
+
+    scenarios.power_loss()
+    scenarios.start([])
+    got = bo.get("/files/{id}/content")
+    expect got.body == "north,12345" and got.header("content-disposition").contains("ann.csv")
+    expect anonymous().get("/files/{id}/content").status() == 401
+    expect scenarios.count_files_containing("north,12345") == 1
+
+    expect ann.delete("/files/{id}").status() == 204
+    expect bo.get("/files/{id}/content").status() == 404
+    expect scenarios.becomes_true(10s, () => scenarios.count_files_containing("north,12345") == 0)
+  })
+}
+
+test "an offer takes one upload, from its owner and of its size" {
+  with_server(() => {
+    ann = new_member("ann")
+    id = ask(ann, size: 3, days: 3).text_at("id")
+    expect send(new_member("bo"), id, "abc").status() == 404
+    for body in ["", "ab", "abcd"] { expect send(ann, id, body).text_at("error") == "wrong_size" }
+
+    for _ in 0..2 {
+      expect send(ann.with_header("idempotency-key", "k"), id, "abc").status() == 200
+    }
+
+    expect send(ann, id, "xyz").text_at("error") == "already_uploaded"
+    expect ann.get("/files/{id}/content").body == "abc"
+  })
+}
+
+test "a later upload takes over from one that has stalled" {
+  with_server(() => {
+    ann = new_member("ann")
+    id = ask(ann, size: 40, days: 3).text_at("id")
+    (first, second) = tasks.all(
+      () => send(ann.with_slow_body(40s), id, "a".repeat(40)),
+      () => {
+        wait(2s)
+        send(ann, id, "b".repeat(40))
+      },
+    )
+
+    expect first.text_at("error") == "abandoned" and second.status() == 200
+    expect ann.get("/files/{id}/content").body == "b".repeat(40)
+  })
+}
+
+test "an upload that has begun has a day to finish" {
+  with_server(() => {
+    ann = new_member("ann")
+    (delay, status) = each((23h, 200), (25h, 404))
+    id = ask(ann, size: 3, days: 3).text_at("id")
+    (reply, _) = tasks.all(
+      () => send(ann.with_slow_body(3s), id, "abc"),
+      () => {
+        wait(1500ms)
+        move_clock(delay)
+      },
+    )
+
+    expect reply.status() == status
+  })
+}
+
+test "a removed member's file keeps its guarantee" {
+  with_server(() => {
+    id = store(new_member("ann"), size: 5, days: 3)
+    expect log_in("boss").delete("/members/ann").status() == 204
+    move_clock(72h)
+    namesake = new_member("ann")
+    expect namesake.delete("/files/{id}").status() == 404
+    expect namesake.get("/files/{id}/content").status() == 200
+  })
+}
