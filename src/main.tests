@@ -35,6 +35,7 @@ test "each route keeps members apart" {
   access_test.run(with_server, set_up_customer, [
     :shared_input("POST /files", "reservation"),
     :shared_input("GET /files/:id/content", "id"),
+    :shared_table("downloads"),
     :shared_reply("GET /forecast"),
     :shared_reply("GET /reservations"),
   ])

@@ -43,7 +43,7 @@ fn make_offer(caller: SignedIn<Text>, request: Request, wanted: Wanted) -> Respo
     }
 
     state.files.insert(id, file)
-    Created(FileView { ..FileView(id, file), first_unfit_day }).respond()
+    Created(FileView { ..FileView(state, id, file, tx.now), first_unfit_day }).respond()
   })
 }
 
@@ -60,5 +60,5 @@ fn pool_for(state: State, reservation_id: Text?, today: Date) -> Text {
 fn withdraw_offer(edit state: State, edit tx: Tx, id: Text) {
   if state.files.get(id)?.deadline() is none { panic("only an offer falls due") }
   tx.allow_when_full()
-  state.files.remove(id)
+  state.remove_file(id)
 }

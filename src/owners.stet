@@ -21,7 +21,7 @@ fn list(caller: SignedIn<Text>, request: Request, paging: Paging) -> FilePage {
   database.read(request, state => {
     own = state.files.all_with_key(it => it.owner, caller.id)
     page = own.page(paging.from, paging.limit, (id, file) => {
-      if file.has_lapsed(now) { none } else { some(FileView(id, file)) }
+      if file.has_lapsed(now) { none } else { some(FileView(state, id, file, now)) }
     })
 
     FilePage { files: page.items, next: page.next }
@@ -30,14 +30,17 @@ fn list(caller: SignedIn<Text>, request: Request, paging: Paging) -> FilePage {
 
 fn show(caller: SignedIn<Text>, request: Request, id: Str) -> FileView {
   now = Clock.now()
-  database.read(request, state => FileView(id, access.own_file(state, caller.id, id, now)))
+  database.read(
+    request,
+    state => FileView(state, id, access.own_file(state, caller.id, id, now), now),
+  )
 }
 
 // This is also how an offer is declined.
 fn delete(caller: SignedIn<Text>, request: Request, id: Str) -> Response {
   database.write(request, caller, (state, tx) => {
     _ = access.own_file(state, tx.user_id, id, tx.now)
-    state.files.remove(id)
+    state.remove_file(id)
     http.empty(204)
   })
 }

@@ -4,6 +4,7 @@ import server/saved_state { Tx }
 import server/store
 import ./file { File, ordinary_pool }
 import ./plan { Guarantee, Offer, Plan, Pool, Reserved }
+import ./tally { Tally }
 import ./units { ByteCount, end_of_time, Name }
 
 pub const admin_role = 1
@@ -37,6 +38,7 @@ pub FileIndexes is store.Indexes<Text, File> {
 pub type State {
   pub capacity: Size = 0,
   pub files: store.Table<Text, File, store.InMemory, FileIndexes> = store.Table(),
+  pub downloads: store.Table<Text, Tally> = store.Table(),  // by file id
   pub reservations: store.Table<Text, Reservation, store.InMemory, ReservationIndexes> =
     store.Table(),
 }
@@ -44,6 +46,21 @@ pub type State {
 pub State is store.Tables
 
 pub const database = saved_state.Database<State>.new()
+
+pub fn State.remove_file(edit self, id: Str) {
+  @files.remove(id)
+  @downloads.remove(id)
+}
+
+pub fn State.count_download(edit self, id: Str, today: Date) {
+  var tally = @downloads.get(id) else Tally {}
+  tally.add_one(today)
+  @downloads.put(id, tally)
+}
+
+pub fn State.recent_downloads(self, id: Str, today: Date) -> Size {
+  @downloads.get(id)?.recent(today) else 0
+}
 
 // Those that are open or still to come, with their ids.
 pub fn State.current_reservations(self, today: Date) -> List<(Text, Reservation)> {
@@ -100,7 +117,7 @@ pub State is saved_state.Stored {
 
   fn rules(before: State, after: State, edit tx: Tx) {
     // A new field won't compile until it's listed here.
-    State { capacity, files, reservations } = after
+    State { capacity, files, downloads: _, reservations } = after
     today = time.date(tx.now)
 
     guarantees_stand = files.all_changes(before.files, (_, old_file, new_file) => {

@@ -1,5 +1,7 @@
 // The routes that move a file's bytes.
 import error
+import logging
+import time
 import server/attachments
 import server/http { Request, SignedIn }
 import server/rules
@@ -16,7 +18,7 @@ pub fn add_routes(edit router: http.Router<Text>) {
     group.write_stream("PUT /files/:id/content", upload)
   })
 
-  router.stream("GET /files/:id/content", download)
+  router.write_stream("GET /files/:id/content", download)
 }
 
 fn wrong_size() -> error.Error {
@@ -75,7 +77,7 @@ fn receive(caller: SignedIn<Text>, edit out: http.Stream, request: Request, id: 
       if contents.blob.size != file.size { fail wrong_size() }
       file.stage = :stored(contents)
       state.files.put(id, file)
-      http.json_of(200, FileView(id, file))
+      http.json_of(200, FileView(state, id, file, tx.now))
     },
   )
 }
@@ -91,8 +93,10 @@ fn awaited_file(state: State, tx: Tx, id: Str, begun: File) -> File {
   file
 }
 
-fn download(_: SignedIn<Text>, edit out: http.Stream, id: Str, request: Request) {
+fn download(caller: SignedIn<Text>, edit out: http.Stream, id: Str, request: Request) {
   (name, contents) = access.shared_file(database.state(), id)
+  is_resuming = request.header("if-range") is not none
+  if not is_resuming { count_download(caller, id) }
   attachments.send(
     request,
     database.upload_folder(),
@@ -101,4 +105,13 @@ fn download(_: SignedIn<Text>, edit out: http.Stream, id: Str, request: Request)
     name,
     edit out,
   )
+}
+
+// A file has to stay readable when nothing can be saved, as on a full disk.
+fn count_download(caller: SignedIn<Text>, id: Str) {
+  database.change(caller, (state, tx) => {
+    if state.files.has(id) { state.count_download(id, time.date(tx.now)) }
+  }) catch e {
+    logging.warn("a download wasn't counted", [("reason", "{e}")])
+  }
 }

@@ -84,3 +84,27 @@ test "a removed member's file keeps its guarantee" {
     expect namesake.get("/files/{id}/content").status() == 200
   })
 }
+
+test "each download counts once, even if it's resumed or they come together" {
+  with_server(() => {
+    (ann, bo) = (new_member("ann"), new_member("bo"))
+    id = store(ann, size: 5, days: 3)
+    path = "/files/{id}/content"
+    replies = simulate(only: [], () => tasks.map_index(3, _ => bo.get(path)))
+
+    resuming =
+      bo.with_header("if-range", replies[0].header("etag")).with_header("range", "bytes=3-")
+    expect resuming.get(path).body == "xx"
+    expect bo.call("HEAD", path, "").status() == 405  // A route that writes takes no HEAD.
+    expect ann.get("/files/{id}").int_at("recent_downloads") == 3
+  })
+}
+
+test "a file can be downloaded while the disk is full" {
+  with_server(() => {
+    ann = new_member("ann")
+    id = store(ann, size: 5, days: 3)
+    scenarios.set_disk_fault(:full)
+    expect ann.get("/files/{id}/content").body == "xxxxx"
+  })
+}

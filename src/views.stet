@@ -2,6 +2,7 @@
 import json { Json }
 import time { Date }
 import ./file { File, ordinary_pool }
+import ./state { State }
 
 pub type Status = offered | uploading | guaranteed
 
@@ -15,11 +16,12 @@ pub data FileView {
   upload_by: Moment?,
   reservation: Text?,
   sha256: Text?,
+  recent_downloads: Int,
 }
 
 pub FileView is Json
 
-pub fn FileView.new(id: Str, file: File) -> FileView {
+pub fn FileView.new(state: State, id: Str, file: File, now: Moment) -> FileView {
   FileView {
     id,
     name: file.name,
@@ -29,6 +31,7 @@ pub fn FileView.new(id: Str, file: File) -> FileView {
     upload_by: file.deadline(),
     reservation: if file.pool == ordinary_pool { none } else { file.pool },
     sha256: if file.stage is :stored(contents) { contents.sha256 } else { none },
+    recent_downloads: state.recent_downloads(id, time.date(now)),
   }
 }
 
