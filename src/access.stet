@@ -4,12 +4,17 @@ import server/attachments
 import ./file { File }
 import ./state { State }
 
+// An offer that has lapsed is nobody's, even before it's withdrawn.
+pub fn is_own(file: File, member: Str, now: Moment) -> Bool {
+  file.owner == member and not file.has_lapsed(now)
+}
+
 // Someone else's file gets 404, as if it didn't exist.
 pub fn own_file(state: State, member: Str, id: Str, now: Moment) -> File {
   claim if succeeds { result.owner == member }
 
   file = error.found(state.files.get(id))
-  if file.owner != member or file.has_lapsed(now) { fail error.not_found() }
+  if not is_own(file, member, now) { fail error.not_found() }
   file
 }
 

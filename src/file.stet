@@ -41,6 +41,11 @@ pub fn File.begin_upload(edit self, now: Moment) {
 
 pub fn File.is_stored(self) -> Bool { @stage is :stored(_) }
 
+// An upload counts in full from its first byte.
+pub fn File.is_on_disk(self) -> Bool { @stage is not :offered(_) }
+
+pub fn File.lingers(self, today: Date) -> Bool { @is_on_disk() and @guaranteed_through < today }
+
 // When its offer lapses, or none once it's stored.
 pub fn File.deadline(self) -> Moment? {
   match @stage {

@@ -3,7 +3,7 @@ import json
 import server/access_test { Customer }
 import server/request_search
 import server/scenarios
-import ./scenes { ask, log_in, new_member, reserve, resize, send, with_server }
+import ./scenes { ask, log_in, new_member, reserve, resize, send, store, with_server }
 
 with scenarios
 
@@ -17,6 +17,12 @@ fn set_up_customer(name: Str) -> Customer {
 
   // The generated requests that came before this may have taken all the room.
   _ = resize(boss, boss.get("/forecast?days=1").int_at("capacity") + 50)
+
+  // Make a lingering file in the past, since moving forward would end the other member's offer.
+  scenarios.move_clock(-48h)
+  _ = store(owner, size: 5, days: 1)
+  scenarios.move_clock(48h)
+
   flood = reserve(boss, 10, 1, 5).text_at("id")
   _ = ask(owner, size: 5, days: 2, reservation: flood)
   id = ask(owner, size: name.size, days: 1).text_at("id")
@@ -38,6 +44,8 @@ test "each route keeps members apart" {
     :shared_table("downloads"),
     :shared_reply("GET /forecast"),
     :shared_reply("GET /reservations"),
+    // Positions count everyone's files. lingering.tests checks that only the caller's are shown.
+    :shared_reply("GET /next-to-go"),
   ])
 }
 

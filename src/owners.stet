@@ -21,7 +21,7 @@ fn list(caller: SignedIn<Text>, request: Request, paging: Paging) -> FilePage {
   database.read(request, state => {
     own = state.files.all_with_key(it => it.owner, caller.id)
     page = own.page(paging.from, paging.limit, (id, file) => {
-      if file.has_lapsed(now) { none } else { some(FileView(state, id, file, now)) }
+      if access.is_own(file, caller.id, now) { some(FileView(state, id, file, now)) } else { none }
     })
 
     FilePage { files: page.items, next: page.next }

@@ -5,8 +5,9 @@ import json { Json }
 import time { Date }
 import server/http { Created, Reply, Request, Response, SignedIn, Staff }
 import server/verbs { Verbs }
-import ./state { database, Reservation }
+import ./lingering
 import ./refusals
+import ./state { database, Reservation }
 import ./units { ByteCount, end_of_time, Name }
 
 const max_current_reservations = 1_000
@@ -30,6 +31,7 @@ fn set_capacity(admin: Staff<Text>, request: Request, capacity: Capacity) -> Res
       return refusals.no_room(day)
     }
 
+    lingering.make_room(edit state, today)
     http.json_of(200, capacity)
   })
 }
@@ -80,7 +82,7 @@ type ForecastLength = Int where 1 <= it <= 366
 data Period is http.Query { from: Date?, days: ForecastLength = 120 }
 
 data DayView { day: Date, guaranteed: Int, reserved: Int, free: Int }
-data Forecast is Json { capacity: Int, days: List<DayView> }
+data Forecast is Json { capacity: Int, on_disk: Int, days: List<DayView> }
 
 fn forecast(_: SignedIn<Text>, request: Request, period: Period) -> Forecast {
   today = time.date(Clock.now())
@@ -95,6 +97,6 @@ fn forecast(_: SignedIn<Text>, request: Request, period: Period) -> Forecast {
       DayView { day, guaranteed: usage.guaranteed, reserved: usage.reserved, free }
     })
 
-    Forecast { capacity: plan.capacity, days }
+    Forecast { capacity: plan.capacity, on_disk: state.bytes_on_disk(), days }
   })
 }

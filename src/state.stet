@@ -24,6 +24,7 @@ pub ReservationIndexes is store.Indexes<Text, Reservation> {
 pub data FileIndexes {
   owner: store.Index<Text>,
   guarantee: store.Index<(Date, Text)>,  // the bytes that end on each day, in each pool
+  on_disk: store.Index<Text>,            // one total, under the key ""
   deadline: store.Due,
 }
 
@@ -32,6 +33,7 @@ pub FileIndexes is store.Indexes<Text, File> {
     @owner.add(file.owner)
     @guarantee.add_amount((file.guaranteed_through, file.pool), file.size)
     @deadline.add(file.deadline())
+    if file.is_on_disk() { @on_disk.add_amount("", file.size) }
   }
 }
 
@@ -46,6 +48,8 @@ pub type State {
 pub State is store.Tables
 
 pub const database = saved_state.Database<State>.new()
+
+pub fn State.bytes_on_disk(self) -> Size { @files.sum_by(it => it.on_disk, "") }
 
 pub fn State.remove_file(edit self, id: Str) {
   @files.remove(id)
@@ -151,6 +155,8 @@ pub State is saved_state.Stored {
       "guarantees and reservations fit on every day",
       capacity_suffices and reservations_fit and guarantees_fit,
     )
+
+    tx.guard_rule("the files fit on the disk", after.bytes_on_disk() <= capacity)
 
     within_quota = files.all_new_values(
       before.files,

@@ -77,3 +77,11 @@ test "only its owner ends a file's guarantee" {
   expect not is_allowed(before, "ann", state => state.files.put("a", stored(5, 9)))
   expect not is_allowed(before, "ann", state => state.files.put("a", offered(5, 10)))
 }
+
+test "lingering files have to make way" {
+  var before = empty()
+  before.files.put("a", stored(60, 9))
+  expect is_allowed(before, "ann", state => state.files.put("b", offered(41, 10)))
+  expect not is_allowed(before, "ann", state => state.files.put("b", stored(41, 10)))
+  expect is_allowed(before, "bo", state => state.files.remove("a"))
+}

@@ -9,6 +9,7 @@ import server/saved_state { Tx }
 import server/verbs { Verbs }
 import ./access
 import ./file { File }
+import ./lingering
 import ./state { database, State }
 import ./units { max_byte_count }
 import ./views { FileView }
@@ -60,6 +61,7 @@ fn begin_upload(edit state: State, tx: Tx, id: Str, declared_size: Int?) -> File
 
   file.begin_upload(tx.now)
   state.files.put(id, file)
+  lingering.make_room(edit state, time.date(tx.now))
   file
 }
 

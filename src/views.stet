@@ -4,7 +4,7 @@ import time { Date }
 import ./file { File, ordinary_pool }
 import ./state { State }
 
-pub type Status = offered | uploading | guaranteed
+pub type Status = offered | uploading | guaranteed | lingering
 
 pub data FileView {
   id: Text,
@@ -22,23 +22,24 @@ pub data FileView {
 pub FileView is Json
 
 pub fn FileView.new(state: State, id: Str, file: File, now: Moment) -> FileView {
+  today = time.date(now)
   FileView {
     id,
     name: file.name,
     size: file.size,
-    status: status_of(file),
+    status: status_of(file, today),
     guaranteed_through: file.guaranteed_through,
     upload_by: file.deadline(),
     reservation: if file.pool == ordinary_pool { none } else { file.pool },
     sha256: if file.stage is :stored(contents) { contents.sha256 } else { none },
-    recent_downloads: state.recent_downloads(id, time.date(now)),
+    recent_downloads: state.recent_downloads(id, today),
   }
 }
 
-fn status_of(file: File) -> Status {
+fn status_of(file: File, today: Date) -> Status {
   match file.stage {
     :offered(_) => :offered
     :uploading(_) => :uploading
-    :stored(_) => :guaranteed
+    :stored(_) => if file.lingers(today) { :lingering } else { :guaranteed }
   }
 }

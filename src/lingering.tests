@@ -1,0 +1,76 @@
+import tasks
+import server/scenarios { move_clock, TestClient }
+import ./scenes { ask, has_no_room, log_in, new_member, reserve, resize, send, store, with_server }
+
+with scenarios
+
+fn is_kept(owner: TestClient, id: Str) -> Bool { owner.get("/files/{id}").status() == 200 }
+
+test "a file is safe to the end of its last day, and then lingers until bytes arrive" {
+  with_server(() => {
+    (ann, bo) = (new_member("ann"), new_member("bo"))
+    id = store(ann, size: 100, days: 1)
+    move_clock(38h + 59m)
+    expect ann.get("/files/{id}").text_at("status") == "guaranteed"
+    expect ann.get("/next-to-go").int_at("queue_length") == 0
+    expect has_no_room(ask(bo, size: 1, days: 1), 2)
+
+    move_clock(1m)
+    expect reserve(log_in("boss"), 99, 3, 5).status() == 201
+    offer = ask(bo, size: 1, days: 1).text_at("id")
+    expect send(bo, offer, "too long").status() == 400
+    expect ann.get("/files/{id}").text_at("status") == "lingering"
+    expect bo.get("/files/{id}/content").status() == 200
+
+    expect send(bo, offer, "x").status() == 200
+    expect not is_kept(ann, id) and scenarios.stored_rows("downloads").is_empty()
+  })
+}
+
+test "files go in the order that their owners are shown, and no more than have to" {
+  with_server(() => {
+    (ann, bo) = (new_member("ann"), new_member("bo"))
+    (small, big, stale) = (store(ann, 10, 1), store(ann, 50, 1), store(bo, 30, 1))
+    for _ in 0..9 { _ = ann.get("/files/{stale}/content") }
+    move_clock(24h * 7)
+    for id in [small, big, big, big] { _ = bo.get("/files/{id}/content") }
+
+    shown = ann.get("/next-to-go")
+    expect shown.int_at("queue_length") == 3 and not shown.contains(stale)
+    expect shown.text_at("yours.0.file.id") == big and shown.text_at("yours.1.file.id") == small
+    expect shown.int_at("yours.0.position") == 2 and shown.int_at("yours.0.headroom") == 40
+    expect ann.get("/next-to-go?limit=1").int_at("yours.size") == 1
+
+    _ = store(bo, size: 40, days: 1)
+    expect not is_kept(bo, stale) and is_kept(ann, big)
+    _ = store(bo, size: 1, days: 1)
+    expect not is_kept(ann, big) and is_kept(ann, small)
+
+    expect resize(log_in("boss"), 50).status() == 200
+    expect not is_kept(ann, small)
+  })
+}
+
+test "uploads that overlap each make their own room" {
+  with_server(() => {
+    ann = new_member("ann")
+    ids = [40, 40, 20].map(size => store(ann, size, days: 1))
+    move_clock(48h)
+    _ = simulate(only: [], () => tasks.map_index(2, _ => store(ann, size: 40, days: 1)))
+    expect ids.map(id => is_kept(ann, id)) == [false, false, true]
+  })
+}
+
+test "a guarantee that a corrected clock revives is honored" {
+  with_server(() => {
+    (ann, bo) = (new_member("ann"), new_member("bo"))
+    id = store(ann, size: 100, days: 1)
+    move_clock(48h)
+    offer = ask(bo, size: 1, days: 1).text_at("id")
+    move_clock(-48h)
+
+    expect send(bo, offer, "x").text_at("error") == "room_in_use" and is_kept(ann, id)
+    expect resize(log_in("boss"), 101).status() == 200
+    expect send(bo, offer, "x").status() == 200 and is_kept(ann, id)
+  })
+}
