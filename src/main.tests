@@ -17,17 +17,17 @@ fn set_up_customer(name: Str) -> Customer {
 
   // The generated requests that came before this may have taken all the room.
   _ = resize(boss, boss.get("/forecast?days=1").int_at("capacity") + 50)
+  flood = reserve(boss, 10, 1, 5).text_at("id")
+  _ = ask(owner, size: 5, days: 2, reservation: flood)
+  id = ask(owner, size: name.size, days: 1).text_at("id")
+  _ = send(owner, id, name)
+  _ = owner.get("/files/{id}/content")
 
   // Make a lingering file in the past, since moving forward would end the other member's offer.
   scenarios.move_clock(-48h)
   _ = store(owner, size: 5, days: 1)
   scenarios.move_clock(48h)
 
-  flood = reserve(boss, 10, 1, 5).text_at("id")
-  _ = ask(owner, size: 5, days: 2, reservation: flood)
-  id = ask(owner, size: name.size, days: 1).text_at("id")
-  _ = send(owner, id, name)
-  _ = owner.get("/files/{id}/content")
   Customer {
     people: [owner],
     staff: [boss],
