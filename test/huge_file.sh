@@ -1,0 +1,51 @@
+#!/bin/sh
+# Passes a 2 GiB file through the built server, which has far less memory, and across a kill.
+set -e
+
+export ADMIN_NAME=boss ADMIN_PASSWORD='a long password' STET_MEMORY=512M
+size=$((2 * 1024 * 1024 * 1024))
+
+start() {
+  "$PROGRAM" &
+  server=$!
+  curl -fs -o /dev/null --retry 30 --retry-delay 1 --retry-all-errors "$URL/healthz"
+}
+
+call() {
+  path=$1
+  shift
+  curl -sS -H "Authorization: Bearer $token" "$URL$path" "$@"
+}
+
+field() { sed -n "s/.*\"$1\":\"\([^\"]*\)\".*/\1/p"; }
+
+expect() {
+  [ "$2" = "$3" ] || { echo "$1: expected $3, and got $2" >&2; exit 1; }
+}
+
+ask() { call /files --json "{\"name\":\"q1.csv\",\"size\":$1,\"days\":7}" | field id; }
+
+trap 'kill "$server" 2>/dev/null || true; rm -rf data export.csv' EXIT
+start
+token=$(curl -sS "$URL/login" --json '{"name":"boss","password":"a long password"}' | field token)
+call /capacity -f -o /dev/null -X PUT --json "{\"bytes\":$((size + 5))}"
+
+# A chunked body doesn't declare its size, so it can only be checked as it arrives.
+small=$(ask 5)
+expect "a short body" "$(printf abcd | call "/files/$small/content" -T - | field error)" wrong_size
+status=$(printf abcdef | call "/files/$small/content" -T - -o /dev/null -w '%{http_code}')
+expect "a long body" "$status" 413
+expect "a retry" "$(printf abcde | call "/files/$small/content" -T - | field status)" guaranteed
+
+seq 1000000 > export.csv
+truncate -s "$size" export.csv
+huge=$(ask "$size")
+expect "the upload" "$(call "/files/$huge/content" -T export.csv | field status)" guaranteed
+
+kill -9 "$server"
+wait "$server" || true
+start
+call "/files/$huge/content" | cmp - export.csv
+
+kill "$server"
+wait "$server"
