@@ -77,3 +77,14 @@ test "when several callers want the same room at once, one gets it" {
     expect replies.count(reply => reply.status() is 200 | 201) == 1
   })
 }
+
+test "if only today fits, the offer is for today, and lapses at midnight" {
+  with_server(() => {
+    ann = new_member("ann")
+    _ = reserve(log_in("boss"), 100, 2, 2)
+    scenarios.move_clock(14h + 30m)
+    offer = ask(ann, size: 1, days: 5)
+    expect offer.text_at("guaranteed_through") == march(1)
+    expect offer.text_at("upload_by").starts_with("{march(2)}T00:00:00")
+  })
+}

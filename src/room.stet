@@ -10,7 +10,8 @@ import ./refusals
 import ./state { database, Reservation }
 import ./units { ByteCount, end_of_time, Name }
 
-const max_current_reservations = 1_000
+// Each one is a day that every offer may have to try. This is 25 years of quarters.
+const max_current_reservations = 100
 
 pub fn add_routes(edit router: http.Router<Text>) {
   router.write("PUT /capacity", set_capacity)
@@ -31,7 +32,10 @@ fn set_capacity(admin: Staff<Text>, request: Request, capacity: Capacity) -> Res
       return refusals.no_room(day)
     }
 
-    lingering.make_room(edit state, today)
+    if not lingering.make_room(edit state, today, incoming: 0) {
+      fail error.conflict("Too many files would go at once. Lower it in steps.", code: "too_steep")
+    }
+
     http.json_of(200, capacity)
   })
 }

@@ -55,3 +55,13 @@ test "any member sees the forecast" {
     expect ann.get("/forecast?from=9999-12-31&days=2").status() == 400
   })
 }
+
+test "at most 100 reservations are open or to come" {
+  with_server(() => {
+    boss = log_in("boss")
+    for _ in 0..100 { expect reserve(boss, 1, 1, 1).status() == 201 }
+    expect reserve(boss, 1, 9, 9).text_at("error") == "too_many_reservations"
+    scenarios.move_clock(24h)
+    expect reserve(boss, 1, 9, 9).status() == 201
+  })
+}

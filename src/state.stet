@@ -51,6 +51,8 @@ pub const database = saved_state.Database<State>.new()
 
 pub fn State.bytes_on_disk(self) -> Size { @files.sum_by(it => it.on_disk, "") }
 
+pub fn State.empty_bytes(self) -> Int { @capacity - @bytes_on_disk() }
+
 pub fn State.remove_file(edit self, id: Str) {
   @files.remove(id)
   @downloads.remove(id)

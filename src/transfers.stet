@@ -15,7 +15,8 @@ import ./units { max_byte_count }
 import ./views { FileView }
 
 pub fn add_routes(edit router: http.Router<Text>) {
-  router.with(http.Options { max_body: max_byte_count, stream_body: true }, group => {
+  // Making room can take many changes, whose CPU time adds up.
+  router.with(http.Options { max_body: max_byte_count, stream_body: true, cpu: 60s }, group => {
     group.write_stream("PUT /files/:id/content", upload)
   })
 
@@ -39,8 +40,7 @@ fn upload(
   request: Request,
   body: BodySize,
 ) {
-  begun =
-    database.change(caller, (state, tx) => begin_upload(edit state, tx, id, body.content_length))
+  begun = begin_upload(caller, id, body.content_length)
 
   // Room is held for one copy of the file, so bytes that nobody wants any more mustn't keep coming.
   out.abort_unless(
@@ -52,16 +52,25 @@ fn upload(
   }
 }
 
-fn begin_upload(edit state: State, tx: Tx, id: Str, declared_size: Int?) -> File {
+fn begin_upload(caller: SignedIn<Text>, id: Str, declared_size: Int?) -> File {
+  loop {
+    begun = database.change(caller, (state, tx) => try_to_begin(edit state, tx, id, declared_size))
+    if begun is some(file) { return file }
+  }
+}
+
+// Returns none if it has only made some of the room that the file needs.
+fn try_to_begin(edit state: State, tx: Tx, id: Str, declared_size: Int?) -> File? {
   var file = access.own_file(state, tx.user_id, id, tx.now)
   if declared_size is some(size) and size != file.size { fail wrong_size() }
 
   // `receive` refuses this, unless it's a repeat under the same idempotency key.
   if file.is_stored() { return file }
 
+  incoming = if file.is_on_disk() { 0 } else { Int(file.size) }
+  if not lingering.make_room(edit state, time.date(tx.now), incoming) { return none }
   file.begin_upload(tx.now)
   state.files.put(id, file)
-  lingering.make_room(edit state, time.date(tx.now))
   file
 }
 
