@@ -1,3 +1,4 @@
+import json
 import tasks
 import server/scenarios { anonymous, move_clock, wait }
 import ./scenes { ask, log_in, new_member, send, store, with_server }
@@ -106,5 +107,25 @@ test "a file can be downloaded while the disk is full" {
     id = store(ann, size: 5, days: 3)
     scenarios.set_disk_fault(:full)
     expect ann.get("/files/{id}/content").body == "xxxxx"
+  })
+}
+
+test "a slow upload outlasts the usual time limit on a request" {
+  with_server(() => {
+    ann = new_member("ann")
+    id = ask(ann, size: 90, days: 1).text_at("id")
+    expect send(ann.with_timeout(10m).with_slow_body(3m), id, "x".repeat(90)).status() == 200
+  })
+}
+
+test "no name keeps a file from being downloaded" {
+  with_server(() => {
+    ann = new_member("ann")
+    for name in ["a\r\nset-cookie: x", `"; q=`, "../../etc", " ", "売".repeat(85)] {
+      wanted = json.object().put("name", name).put("size", 1).put("days", 1).finish()
+      id = ann.post("/files", wanted).text_at("id")
+      expect send(ann, id, "x").status() == 200
+      expect ann.get("/files/{id}/content").body == "x"
+    }
   })
 }

@@ -45,7 +45,14 @@ expect "the upload" "$(call "/files/$huge/content" -T export.csv | field status)
 kill -9 "$server"
 wait "$server" || true
 start
-call "/files/$huge/content" | cmp - export.csv
+
+# A download that has begun goes on to its end, even if the file is removed after its first byte.
+call "/files/$huge/content" | {
+  dd bs=1 count=1 2>/dev/null
+  call "/files/$huge" -X DELETE
+  cat
+} | cmp - export.csv
+expect "a later download" "$(call "/files/$huge/content" | field error)" not_found
 
 kill "$server"
 wait "$server"
