@@ -18,3 +18,25 @@
 5. A file past its guarantee goes only when its room is needed, and those with the fewest recent
    downloads per byte go first, in the order that their owners are shown.
 6. Nobody sees my file unless I give them its id.
+
+## Other rules
+- If only today fits, the offer is for the rest of today.
+- An offer isn't a file yet. It lapses at its `upload_by`, which is never after its guarantee ends.
+- A failed upload can be sent again, from the start and by the same deadline. A later attempt takes
+  over from an earlier one, which gets 409 `abandoned`. An uploaded file can't be replaced, and its
+  guarantee can't be extended.
+- A file that names a reservation counts inside it, and uses free room for any bytes or days beyond
+  it. The reservation gets the room back when the file is deleted or its guarantee ends.
+- Canceling a reservation or removing a member ends no guarantee. An administrator can't delete
+  another member's file.
+- Lingering files may sit in room that's reserved or offered. They go when an upload that needs the
+  room begins, even if it then fails, or when the capacity is lowered.
+- They go strictly in the queue's order, even where a later, larger file would have been enough.
+  Among ties, the guarantee that ended first goes first.
+- A capacity that would remove over 1,000 files at once gets 409 `too_steep`. Lower it in steps.
+- A download that has begun finishes even if its file is removed. One with `If-Range` is taken to
+  be resumed, and isn't counted. If a count can't be saved, the download still goes ahead.
+- A clock that's set back revives guarantees, and they're honored. Their days may then be over
+  capacity, so an upload that was already offered can get 409 `room_in_use`.
+- A file has 1 byte to 1 PiB, a name of up to 255 bytes, and a requested lifetime of 1 to 3,650
+  days. A member may have 10,000 files and offers, and 100 reservations may be open or to come.

@@ -1,4 +1,88 @@
 # Temporary files with honest expiry
 
-An HTTP file host that guarantees each upload a lifetime. SPEC.md describes it, and NOTES.md lists
-its rules.
+An HTTP host for huge, short-lived files. It projects disk use day by day, and guarantees each
+upload the longest lifetime that fits around the room reserved for floods, such as a quarter's end.
+Afterward a file lingers until its room is needed, and the least downloaded per byte go first.
+
+## Running it
+
+    stet build
+    ADMIN_NAME=boss ADMIN_PASSWORD='a long password' tmp/main
+
+It listens on `HOST` and `PORT` (127.0.0.1:8080), and keeps everything in the folder `DATA` (data).
+Its capacity is 0 until the administrator sets it. Set it somewhat below what the disk holds: it
+counts only files' bytes, and a removed file's take a moment to be freed, or as long as its last
+download does.
+
+    api=127.0.0.1:8080
+    log_in() { curl -s $api/login --json "$1" | jq -r '"Authorization: Bearer " + .token'; }
+    day() { date -u -d "+$1 days" +%F; }
+
+    # The administrator sets the capacity, reserves room for a flood, and adds an analyst.
+    boss=$(log_in '{"name": "boss", "password": "a long password"}')
+    curl -H "$boss" $api/capacity -X PUT --json '{"bytes": 100}'
+    curl -H "$boss" $api/reservations \
+      --json '{"name": "Q1", "bytes": 95, "first_day": "'$(day 10)'", "last_day": "'$(day 20)'"}'
+    curl -H "$boss" $api/members --json '{"name": "ann", "password": "her first password"}'
+
+    # Ann asks for 30 days. She's offered 9, and told that the tenth wouldn't fit.
+    ann=$(log_in '{"name": "ann", "password": "her first password"}')
+    offer=$(curl -s -H "$ann" $api/files --json '{"name": "sales.csv", "size": 11, "days": 30}')
+    echo "$offer" | jq '{guaranteed_through, first_unfit_day}'
+
+    # She accepts by sending the bytes. Any member whom she gives the id can download them.
+    id=$(echo "$offer" | jq -r .id)
+    printf north,12345 | curl -H "$ann" $api/files/$id/content -T -
+    curl -H "$ann" $api/files/$id/content
+
+## The API
+
+Sizes are in bytes. Days are UTC dates, and a range includes both ends.
+
+| A member's request | What it does |
+|-|-|
+| `POST /files` `{name, size, days, reservation?}` | Offers a lifetime, and holds its room. `guaranteed_through` is today plus `days`, or else earlier, and then `first_unfit_day` is the day after it |
+| `PUT /files/:id/content` | Takes up the offer. The body has to be `size` bytes, begin within an hour, and end within a day of beginning. `upload_by` is the deadline that applies now |
+| `GET /files/:id/content` | Downloads anyone's file. To resume, send `Range` along with the ETag in `If-Range` |
+| `GET /files?from&limit`, `GET /files/:id` | Your files, whose `status` is `offered`, `uploading`, `guaranteed` or `lingering`. Pass a page's `next` as `from` |
+| `DELETE /files/:id` | Deletes your file, or declines your offer |
+| `GET /next-to-go?limit` | Your lingering files, first to go first, with each one's `position` among everyone's. A file goes once more than its `headroom` bytes are uploaded |
+| `GET /forecast?from&days` | The `guaranteed`, unused `reserved` and `free` bytes on each of up to 366 days, and the bytes `on_disk` now |
+| `GET /reservations` | Those that are open or still to come. While one is open, a file draws on its room by naming its id |
+| `POST /login` `{name, password}`, `POST /logout`, `POST /password` `{old_password, new_password}` | Sessions, by bearer token |
+
+| The administrator's request | What it does |
+|-|-|
+| `PUT /capacity` `{bytes}` | Sets the capacity |
+| `POST /reservations` `{name, bytes, first_day, last_day}`, `DELETE /reservations/:id` | Reserves room, or gives it back |
+| `POST /members` `{name, password}`, `DELETE /members/:name` | Adds or removes a member |
+
+An error is `{error, message}`. A file that doesn't fit even today gets 409 `no_room` with a
+`first_unfit_day`, and so does a reservation or a capacity that would break an earlier promise.
+NOTES.md has the finer rules.
+
+## What's proved, and what's only tested
+
+Proved, taking the store's word for how its tables work:
+- No route or job removes or changes an uploaded file's record before its guaranteed day has ended
+  by the machine's clock, unless its owner deletes it.
+- Given the guarantees and reservations, an offer fits on each of its days, and is the longest that
+  does, up to what was asked for. A shorter one names the first day that wouldn't fit, and a file
+  is refused only if today doesn't fit. Gathering them from the store is only tested.
+- A file that stays within a reservation's unused room and its days gets its whole lifetime, as
+  long as those days were within capacity before.
+- The ranking puts fewer recent downloads per byte first, and a file's headroom is the empty room
+  plus the files ahead of it. Counting downloads, finding every lingering file and removing them in
+  that order are only tested.
+
+Checked on every change, which is refused otherwise: that it takes no day's guarantees and
+reservations over capacity, that the files on disk fit, and that only an administrator manages room.
+
+Only tested: who can see and download what, the deadlines on offers, and that files and offers
+survive crashes, disk faults and simultaneous callers. Generated weeks of use are compared with a
+plain model, and test/huge_file.sh passes 2 GiB through the built server.
+
+## The code
+
+In src/, plan.stet projects disk use, queue.stet ranks lingering files, and state.stet has the
+stored data and its rules. The routes are in accounts, room, offers, transfers, owners and lingering.
