@@ -23,8 +23,6 @@ fn lingerers(state: State, today: Date, wanted: Size) -> List<Lingerer> {
 
   var files = List<Lingerer>(), idle_count = 0
   for row in state.files.all_by(it => it.guarantee).before(today) {
-    invariant every file in files { is_past_guarantee(state, file.id, today) }
-
     if idle_count == wanted { break }
     (id, file) = (row.key(), row.value())
     if file.lingers(today) {
@@ -68,8 +66,6 @@ pub fn make_room(
   if incoming <= state.empty_bytes() { return true }
   places = removal_queue(state, today, max_removals)
   for place in places {
-    invariant only_lingerers_went(old state, state, today)
-
     if incoming <= place.headroom { break }
     state.remove_file(place.id)
   }

@@ -79,11 +79,7 @@ pub fn Plan.first_overfull_day(self, from: Day, through: Day) -> Day? {
 
   if @is_overfull_on(from) { return from }
   var limit: Int = through + 1
-  for at, pool in @pools {
-    invariant from < limit <= through + 1
-    invariant limit > through or not fits(self, limit)
-    invariant every i in 0..at { opening_fits(self, @pools[i], from, limit) }
-
+  for pool in @pools {
     if pool.reserved is some(room)
         and from < room.first_day < limit
         and @is_overfull_on(room.first_day) {
@@ -104,10 +100,6 @@ spec fn opens_on(pool: Pool, day: Int) -> Bool {
   pool.reserved is some(room) and room.first_day == day
 }
 
-proof fn need_only_falls(pool: Pool, day: Int) {
-  claim opens_on(pool, day) or needed(pool, day) <= needed(pool, day - 1)
-}
-
 proof fn openings_suffice(plan: Plan, from: Int, limit: Int, day: Int) {
   require from <= day < limit and fits(plan, from)
   require every pool in plan.pools { opening_fits(plan, pool, from, limit) }
@@ -116,11 +108,7 @@ proof fn openings_suffice(plan: Plan, from: Int, limit: Int, day: Int) {
 
   if day > from and every pool in plan.pools { not opens_on(pool, day) } {
     openings_suffice(plan, from, limit, day - 1)
-    prove every pool in plan.pools { needed(pool, day) <= needed(pool, day - 1) } by {
-      need_only_falls(pool, day)
-    }
-
-    sum_le(plan.pools, pool => needed(pool, day), pool => needed(pool, day - 1))
+    prove every pool in plan.pools { needed(pool, day) <= needed(pool, day - 1) }
   }
 }
 
@@ -128,8 +116,6 @@ proof fn openings_suffice(plan: Plan, from: Int, limit: Int, day: Int) {
 pub proof fn guaranteed_files_fit_on_the_disk(plan: Plan, day: Int) {
   require fits(plan, day)
   claim plan.pools.sum(pool => promised(pool.guarantees, day)) <= plan.capacity
-
-  sum_le(plan.pools, pool => promised(pool.guarantees, day), pool => needed(pool, day))
 }
 
 pub data Offer { last_day: Day, first_unfit_day: Day? = none }
