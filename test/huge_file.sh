@@ -5,6 +5,11 @@ set -e
 export ADMIN_NAME=boss ADMIN_PASSWORD='a long password' STET_MEMORY=512M
 size=$((2 * 1024 * 1024 * 1024))
 
+if [ "$(df -Pk . | awk 'NR == 2 { print $4 }')" -lt $((2 * size / 1024)) ]; then
+  echo "it needs 4 GiB of free disk" > "$SKIP_FILE"
+  exit 0
+fi
+
 start() {
   "$PROGRAM" &
   server=$!
