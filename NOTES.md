@@ -5,8 +5,8 @@
   name a reservation while it's open, and an upload that names none is kept out of it.
 - **Who may upload and download?** Sales exports seem confidential, so the administrator makes each
   account, and a download needs both an account and the file's id. There are no public links.
-- **What's a recent download?** One that began today or in the six days before. The owner's count
-  too, so an owner can keep a file lingering by downloading it.
+- **What's a recent download?** One that was counted today or in the six days before. The owner's
+  count too, so an owner can keep a file lingering by downloading it.
 - **Whose day is it?** UTC's. A guarantee lasts to the end of its last day.
 
 ## Rules that must always hold
@@ -34,8 +34,10 @@
 - They go strictly in the queue's order, even where a later, larger file would have been enough.
   Among ties, the guarantee that ended first goes first.
 - A capacity that would remove over 1,000 files at once gets 409 `too_steep`. Lower it in steps.
-- A download that has begun finishes even if its file is removed. One with `If-Range` is taken to
-  be resumed, and isn't counted. If a count can't be saved, the download still goes ahead.
+- A download that has begun finishes even if its file is removed.
+- A download counts only if it's answered 200. One with `If-Range` is taken to be resumed, and isn't
+  counted. One with `If-Match` or `If-None-Match` counts when it ends, and any other as it begins.
+  If a count can't be saved, the download still goes ahead.
 - A clock that's set back revives guarantees, and they're honored. Their days may then be over
   capacity, so an upload that was already offered can get 409 `room_in_use`.
 - A file has 1 byte to 1 PiB, a name of up to 255 bytes, and a requested lifetime of 1 to 3,650

@@ -61,3 +61,9 @@ pub fn store(member: TestClient, size: Int, days: Int) -> Text {
   expect send(member, id, "x".repeat(size)).status() == 200
   id
 }
+
+// The head of a request whose body has `size` bytes, for a test that works the connection itself.
+pub fn raw_head(member: TestClient, route: Str, size: Int) -> Text {
+  headers = member.headers.map(((name, value)) => "{name}: {value}\r\n").join("")
+  "{route} HTTP/1.1\r\nhost: 127.0.0.1\r\ncontent-length: {size}\r\n{headers}\r\n"
+}

@@ -1,6 +1,7 @@
 // The routes that move a file's bytes.
 import error
 import logging
+import tasks
 import time
 import server/attachments
 import server/http { Request, SignedIn }
@@ -104,10 +105,18 @@ fn awaited_file(state: State, tx: Tx, id: Str, begun: File) -> File {
   file
 }
 
+fn has_precondition(request: Request) -> Bool {
+  request.header("if-match") is not none or request.header("if-none-match") is not none
+}
+
 fn download(caller: SignedIn<Text>, edit out: http.Stream, id: Str, request: Request) {
   (name, contents) = access.shared_file(database.state(), id)
   is_resuming = request.header("if-range") is not none
-  if not is_resuming { count_download(caller, id) }
+
+  // A long download should protect its file from the start. But one with a precondition may be sent
+  // none of the file, and only `attachments.send` can tell, so that one is counted afterward.
+  is_conditional = has_precondition(request)
+  if not is_resuming and not is_conditional { count_download(caller, id) }
   attachments.send(
     request,
     database.upload_folder(),
@@ -116,6 +125,10 @@ fn download(caller: SignedIn<Text>, edit out: http.Stream, id: Str, request: Req
     name,
     edit out,
   )
+
+  if not is_resuming and is_conditional and out.status() == 200 {
+    tasks.uncanceled(5s, () => count_download(caller, id))  // The client may have hung up by now.
+  }
 }
 
 // A file has to stay readable when nothing can be saved, as on a full disk.

@@ -1,7 +1,7 @@
 import json
 import tasks
 import server/scenarios { anonymous, move_clock, wait }
-import ./scenes { ask, log_in, new_member, send, store, with_server }
+import ./scenes { ask, log_in, new_member, raw_head, resize, send, store, with_server }
 
 with scenarios
 
@@ -98,6 +98,60 @@ test "each download counts once, even if it's resumed or they come together" {
     expect resuming.get(path).body == "xx"
     expect bo.call("HEAD", path, "").status() == 405  // A route that writes takes no HEAD.
     expect ann.get("/files/{id}").int_at("recent_downloads") == 3
+  })
+}
+
+test "a download counts only if the file is sent, and it isn't being resumed" {
+  with_server(() => {
+    ann = new_member("ann")
+    id = store(ann, size: 5, days: 3)
+    path = "/files/{id}/content"
+    tag = ann.get(path).header("etag")
+    (long_ago, far_off) = ("Mon, 01 Jan 2001 00:00:00 GMT", "Fri, 01 Jan 2100 00:00:00 GMT")
+
+    // Each case has the request's headers, the reply's status, and what it adds to the count.
+    cases: List<(List<(Text, Text)>, Int, Int)> = [
+      ([], 200, 1),
+      ([("if-none-match", tag)], 304, 0),
+      ([("if-none-match", "W/{tag}")], 304, 0),
+      ([("if-none-match", "*")], 304, 0),
+      ([("if-none-match", `"other"`)], 200, 1),
+      ([("if-match", tag)], 200, 1),
+      ([("if-match", "*")], 200, 1),
+      ([("if-match", `"other"`)], 412, 0),
+      ([("if-match", tag), ("if-none-match", tag)], 304, 0),
+      ([("if-modified-since", far_off)], 200, 1),
+      ([("if-unmodified-since", long_ago)], 200, 1),
+      ([("range", "bytes=3-")], 200, 1),
+      ([("range", "bytes=9-")], 200, 1),
+      ([("range", "bytes=3-"), ("if-range", tag)], 206, 0),
+      ([("range", "bytes=9-"), ("if-range", tag)], 416, 0),
+      ([("range", "bytes=3-"), ("if-range", `"other"`)], 200, 0),
+    ]
+
+    var count = 1
+    for (headers, status, added) in cases {
+      var client = copy ann
+      for (name, value) in headers { client = client.with_header(name, value) }
+      got = client.get(path).status()
+      count += added
+      wait(1s)  // A count may be saved after the reply.
+      shown = ann.get("/files/{id}").int_at("recent_downloads")
+      expect (headers, got, shown) == (headers, status, count)
+    }
+  })
+}
+
+test "a download counts while it's still being sent" {
+  with_server(() => {
+    ann = new_member("ann")
+    _ = resize(log_in("boss"), 1_000_000)
+    id = store(ann, size: 1_000_000, days: 3)
+
+    // This client never reads the reply.
+    _ = scenarios.write("stalled", raw_head(ann, "GET /files/{id}/content", size: 0), 0s)
+    wait(1s)
+    expect ann.get("/files/{id}").int_at("recent_downloads") == 1
   })
 }
 
