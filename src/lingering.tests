@@ -1,3 +1,4 @@
+import json
 import tasks
 import server/attachments
 import server/scenarios { move_clock, TestClient }
@@ -7,6 +8,13 @@ import ./scenes { ask, has_no_room, log_in, new_member, reserve, resize, send, s
 with scenarios
 
 fn is_kept(owner: TestClient, id: Str) -> Bool { owner.get("/files/{id}").status() == 200 }
+
+fn queued_ids(owner: TestClient) -> List<Text> {
+  page = json.parse(owner.get("/next-to-go?limit=10000").body)
+  var ids = List<Text>()
+  for place in page.at("yours").items() { ids.push(place.at("file").at("id").text()) }
+  ids
+}
 
 test "a file is safe to the end of its last day, and then lingers until bytes arrive" {
   with_server(() => {
@@ -97,4 +105,46 @@ test "room is made a batch at a time, in the queue's order" {
   expect state.files.all().keys() == ["a", "c", "e"]
   expect make_room(edit state, today, incoming: 4, max_removals: 2)
   expect state.files.all().keys() == ["a"]
+}
+
+// Stores `count` files of one byte, which fill the disk and then linger.
+fn fill_with_lingerers(owner: TestClient, count: Size) -> List<Text> {
+  expect resize(log_in("boss"), count).status() == 200
+  ids = List.filled_by(count, _ => store(owner, size: 1, days: 1))
+  move_clock(48h)
+  ids
+}
+
+test "one change of capacity removes up to 1,000 files, and a steeper one removes none" {
+  set_time_limit(120s)
+  with_server(() => {
+    (boss, ann) = (log_in("boss"), new_member("ann"))
+    ids = fill_with_lingerers(ann, 1_002)
+
+    refusal = resize(boss, 1)
+    expect refusal.status() == 409 and refusal.text_at("error") == "too_steep"
+    forecast = ann.get("/forecast?days=1")
+    expect forecast.int_at("capacity") == 1_002 and forecast.int_at("on_disk") == 1_002
+
+    expect resize(boss, 2).status() == 200
+    expect queued_ids(ann) == ids[1_000..]
+    expect resize(boss, 1).status() == 200
+    expect queued_ids(ann) == ids[1_001..]
+  })
+}
+
+test "an upload that needs two batches of removals takes just what it needs, in the order shown" {
+  set_time_limit(120s)
+  with_server(() => {
+    (ann, bo) = (new_member("ann"), new_member("bo"))
+    ids = fill_with_lingerers(ann, 1_005)
+    for id in [ids[0], ids[0], ids[1], ids[1_000]] { _ = bo.get("/files/{id}/content") }
+    shown = queued_ids(ann)
+    expect shown.size == 1_005 and shown[1_002..] == [ids[1], ids[1_000], ids[0]]
+
+    id = store(bo, size: 1_003, days: 1)
+    expect queued_ids(ann) == shown[1_003..]
+    expect bo.get("/files/{id}/content").body == "x".repeat(1_003)
+    expect bo.get("/forecast?days=1").int_at("on_disk") == 1_005
+  })
 }
