@@ -51,7 +51,7 @@ spec fn only_lingerers_went(before: State, after: State, today: Date) -> Bool {
 }
 
 // Other writers wait for a change, and it has a limit on CPU time.
-const max_removals_per_change = 1_000
+pub const max_removals_per_change = 1_000
 
 // Removes lingering files until `incoming` more bytes fit. Returns false if it stopped at
 // `max_removals`, and so has to be called again in another change.

@@ -61,13 +61,72 @@ test "files go in the order that their owners are shown, and no more than have t
   })
 }
 
-test "uploads that overlap each make their own room" {
+// The races below start from as little as they can, so that each is tried in many orders. They have
+// one member, and the disk is filled by lingering files of these sizes.
+fn with_lingerers(sizes: [Int], scene: fn(TestClient, List<Text>)) {
   with_server(() => {
-    ann = new_member("ann")
-    ids = [40, 40, 20].map(size => store(ann, size, days: 1))
+    boss = log_in("boss")
+    ids = sizes.map(size => store(boss, size, days: 1))
     move_clock(48h)
-    _ = simulate(only: [], () => tasks.map_index(2, _ => store(ann, size: 40, days: 1)))
-    expect ids.map(id => is_kept(ann, id)) == [false, false, true]
+    scene(boss, ids)
+  })
+}
+
+fn on_disk(member: TestClient) -> Int { member.get("/forecast?days=1").int_at("on_disk") }
+
+test "uploads that overlap each make their own room" {
+  head_start = each(0ms, 4ms, 8ms, 16ms)
+  with_lingerers([40, 40, 20], (boss, ids) => {
+    _ = simulate(only: [], () => tasks.map_index(2, i => {
+      scenarios.wait(head_start * i)
+      store(boss, size: 40, days: 1)
+    }))
+
+    expect ids.map(id => is_kept(boss, id)) == [false, false, true]
+  })
+}
+
+test "two uploads that begin together don't count on the same empty room" {
+  with_lingerers([60], (boss, ids) => {
+    offers = List.filled_by(2, _ => ask(boss, size: 40, days: 1).text_at("id"))
+    replies = simulate(only: [], () => tasks.map(offers, id => send(boss, id, "x".repeat(40))))
+    expect replies.all(reply => reply.status() == 200)
+    expect not is_kept(boss, ids[0]) and on_disk(boss) == 80
+  })
+}
+
+test "two uploads for one offer make its room once, and one of them is kept whole" {
+  with_lingerers([40, 40], (boss, ids) => {
+    id = ask(boss, size: 60, days: 1).text_at("id")
+    bodies = ["a".repeat(60), "b".repeat(60)]
+    replies = simulate(only: [], () => tasks.map(bodies, body => send(boss, id, body)))
+    expect replies.map(reply => reply.status()).sorted() == [200, 409]
+
+    winner = if replies[0].status() == 200 { 0 } else { 1 }
+    expect boss.get("/files/{id}/content").body == bodies[winner]
+    expect queued_ids(boss) == ids[1..] and on_disk(boss) == 100
+  })
+}
+
+test "an upload that races the deletion of its offer leaves nothing behind" {
+  head_start = each(0ms, 4ms, 8ms, 16ms)
+  with_lingerers([], (boss, _) => {
+    id = ask(boss, size: 9, days: 1).text_at("id")
+    (sent, deleted) = simulate(only: [], () => {
+      tasks.all(
+        () => send(boss, id, "north,123"),
+        () => {
+          scenarios.wait(head_start)
+          boss.delete("/files/{id}")
+        },
+      )
+    })
+
+    expect deleted.status() == 204
+    expect sent.status() is 200 | 404 or sent.text_at("error") == "abandoned"
+    expect not is_kept(boss, id) and on_disk(boss) == 0
+    scenarios.wait(2s)
+    expect scenarios.count_files_containing("north,123") == 0
   })
 }
 

@@ -61,7 +61,13 @@ fn begin_upload(caller: SignedIn<Text>, id: Str, declared_size: Int?) -> File {
 }
 
 // Returns none if it has only made some of the room that the file needs.
-fn try_to_begin(edit state: State, tx: Tx, id: Str, declared_size: Int?) -> File? {
+fn try_to_begin(
+  edit state: State,
+  tx: Tx,
+  id: Str,
+  declared_size: Int?,
+  max_removals: Size = lingering.max_removals_per_change,
+) -> File? {
   var file = access.own_file(state, tx.user_id, id, tx.now)
   if declared_size is some(size) and size != file.size { fail wrong_size() }
 
@@ -69,7 +75,7 @@ fn try_to_begin(edit state: State, tx: Tx, id: Str, declared_size: Int?) -> File
   if file.is_stored() { return file }
 
   incoming = if file.is_on_disk() { 0 } else { Int(file.size) }
-  if not lingering.make_room(edit state, time.date(tx.now), incoming) { return none }
+  if not lingering.make_room(edit state, time.date(tx.now), incoming, max_removals) { return none }
   file.begin_upload(tx.now)
   state.files.put(id, file)
   file
@@ -84,14 +90,16 @@ fn receive(caller: SignedIn<Text>, edit out: http.Stream, request: Request, id: 
     edit out,
     database,
     (state, tx) => awaited_file(state, tx, id, begun).owner,
-    (state, tx, contents) => {
-      var file = awaited_file(state, tx, id, begun)
-      if contents.blob.size != file.size { fail wrong_size() }
-      file.stage = :stored(contents)
-      state.files.put(id, file)
-      http.json_of(200, FileView(state, id, file, tx.now))
-    },
+    (state, tx, contents) => http.json_of(200, finish(edit state, tx, id, begun, contents)),
   )
+}
+
+fn finish(edit state: State, tx: Tx, id: Str, begun: File, contents: attachments.File) -> FileView {
+  var file = awaited_file(state, tx, id, begun)
+  if contents.blob.size != file.size { fail wrong_size() }
+  file.stage = :stored(contents)
+  state.files.put(id, file)
+  FileView(state, id, file, tx.now)
 }
 
 // Fails unless the file is still waiting for the upload that left it as `begun`.

@@ -1,6 +1,9 @@
 import json
 import tasks
+import time { Date }
+import server/saved_state
 import server/scenarios { anonymous, move_clock, wait }
+import ./file { ordinary_pool, Stage }
 import ./scenes { ask, log_in, new_member, raw_head, resize, send, store, with_server }
 
 with scenarios
@@ -182,4 +185,86 @@ test "no name keeps a file from being downloaded" {
       expect ann.get("/files/{id}/content").body == "x"
     }
   })
+}
+
+// A scene tries only a few dozen orders. But the store makes one change at a time, so a race
+// between uploads is just an order of their changes, and what follows tries every one.
+type Progress = waiting | sending(File) | saved | refused(Int)
+data Upload { id: Text, body: Text, progress: Progress = :waiting }
+
+const noon = Date { year: 2027, month: 3, day: 10 }.start_of_day() + 12h
+
+fn Upload.is_over(self) -> Bool { @progress is :saved | :refused(_) }
+
+// Makes the upload's next change, which removes at most two files.
+fn Upload.advance(edit self, edit state: State) {
+  var tx = saved_state.fake_tx("ann", noon), after = copy state
+  progress = @next_progress(edit after, tx) catch e {
+    @progress = :refused(e.status)
+    return
+  }
+
+  saved_state.run_rules(state, after, edit tx)
+  expect tx.broken_rule is none
+  @progress = progress
+  state = after
+}
+
+fn Upload.next_progress(self, edit state: State, tx: Tx) -> Progress {
+  if @progress is :sending(begun) {
+    _ = finish(edit state, tx, @id, begun, attachments.fake_file(@body))
+    return :saved
+  }
+
+  :sending(try_to_begin(edit state, tx, @id, @body.size, max_removals: 2) else return :waiting)
+}
+
+// Calls `check` at the end of each order, and returns how many there were.
+fn try_every_order(state: State, uploads: [Upload], check: fn(State, [Upload])) -> Int {
+  if uploads.all(each => each.is_over()) {
+    check(state, uploads)
+    return 1
+  }
+
+  var orders = 0
+  for i in 0..uploads.size {
+    if uploads[i].is_over() { continue }
+    var next_state = copy state, next_uploads = copy uploads[..]
+    next_uploads[i].advance(edit next_state)
+    orders += try_every_order(next_state, next_uploads, check)
+  }
+
+  orders
+}
+
+fn file_of(size: Int, last_day: Int, stage: Stage) -> File {
+  guaranteed_through = Date.of(2027, 3, last_day) else panic("March has that day")
+  File { owner: "ann", name: "q1.csv", size, guaranteed_through, pool: ordinary_pool, stage }
+}
+
+test "in every order, overlapping uploads take just the room that they need, and one copy is kept" {
+  set_time_limit(120s)
+  var start = State { capacity: 11 }
+  one_byte = Stage.stored(attachments.fake_file("x"))
+  start.files.put("guaranteed", file_of(1, last_day: 10, one_byte))
+  for i in 0..10 {
+    start.files.put("old {i}", file_of(1, last_day: 9, one_byte))
+  }
+
+  start.count_download("old 0", time.date(noon))
+  start.files.put("a", file_of(3, last_day: 11, :offered(noon + 1h)))
+  start.files.put("b", file_of(5, last_day: 11, :offered(noon + 1h)))
+
+  uploads = [("a", "111"), ("a", "222"), ("b", "33333")].map(((id, body)) => Upload { id, body })
+  orders = try_every_order(start, uploads[..], (state, ended) => {
+    expect state.files.all().keys() == ["a", "b", "guaranteed", "old 0", "old 9"]
+    expect ended.filter(each => each.progress is :saved).map(each => copy each.id) == ["a", "b"]
+    for Upload { id, body, progress } in ended {
+      is_kept = state.files.get(id)?.stage is some(:stored(contents))
+        and contents.sha256 == attachments.fake_file(body).sha256
+      expect progress == if is_kept { :saved } else { :refused(409) }
+    }
+  })
+
+  expect orders > 1_000
 }
