@@ -1,28 +1,51 @@
-// Plays generated weeks against the server, and against a plain model of SPEC.md that shares none
-// of its code. Days are counted from 0, which is March 1.
+// Plays generated weeks against the server, and against a plain model of SPEC.md and NOTES.md that
+// shares none of its code. Days and minutes are counted from 0, which is the start of March 1.
 import json
 import random
 import time { Date }
 import server/scenarios { Reply, TestClient }
-import ./scenes { ask, log_in, new_member, resize, send, with_server }
+import ./scenes { ask, log_in, new_member, raw_head, resize, send, with_server }
 
 with scenarios
 
-data ModelFile { id: Text, size: Int, last_day: Int, flood: Text?, download_days: List<Int> = [] }
+type ModelStage = offered | uploading | stored
+
+data ModelFile {
+  id: Text,
+  owner: Text,
+  size: Int,
+  last_day: Int,
+  flood: Text?,
+  stage: ModelStage = :offered,
+  deadline: Int,  // the minute at which it lapses, unless it's stored
+  download_days: List<Int> = [],
+}
+
 data Flood { id: Text, bytes: Int, first_day: Int, last_day: Int }
 
+const minutes_per_day = 24 * 60
+
+// Time passes in ticks, which never land on a deadline or on midnight. So the few seconds that
+// requests take can't decide anything.
+const minutes_per_tick = 25
+
 data Model {
-  today: Int = 0,
+  minute: Int = 9 * 60 + 2,
   capacity: Int = 100,
   files: List<ModelFile> = [],
   floods: List<Flood> = [],
+  every_id: List<Text> = [],  // including those of files that have gone
 }
+
+fn Model.today(self) -> Int { @minute / minutes_per_day }
+
+const march_1 = Date { year: 2027, month: 3, day: 1 }
 
 // No step reaches further ahead than this.
 const horizon = 16
 
 fn date_of(day: Int) -> Text {
-  date = Date { year: 2027, month: 3, day: 1 }.plus_days(day) else panic("it's a near date")
+  date = march_1.plus_days(day) else panic("it's a near date")
   "{date}"
 }
 
@@ -38,52 +61,132 @@ fn Model.reserved(self, day: Int) -> Int {
 }
 
 fn Model.first_unfit_day(self) -> Int? {
-  for day in @today..@today + horizon {
+  for day in @today()..@today() + horizon {
     if @guaranteed(day) + @reserved(day) > @capacity { return day }
   }
 
   none
 }
 
+fn Model.recent_downloads(self, file: ModelFile) -> Int {
+  file.download_days.count(day => day >= @today() - 6)
+}
+
 fn Model.queue(self) -> List<ModelFile> {
-  @files.filter(file => file.last_day < @today).sorted_by(file => {
-    recent = file.download_days.count(day => day >= @today - 6)
-    (F64(recent) / F64(file.size), file.last_day, file.flood else "")
+  @files.filter(file => file.last_day < @today()).sorted_by(file => {
+    (F64(@recent_downloads(file)) / F64(file.size), file.last_day, file.flood else "")
   })
 }
 
+fn Model.on_disk(self) -> Int {
+  @files.filter(file => file.stage != :offered).sum(file => file.size)
+}
+
 fn Model.make_room(edit self) {
-  while @files.sum(file => file.size) > @capacity {
+  while @on_disk() > @capacity {
     next = copy @queue()[0].id
     @files.retain(file => file.id != next)
   }
 }
 
-fn Model.upload(edit self, member: TestClient, size: Int, days: Int, joins_flood: Bool) {
-  open = @floods.first_where(each => joins_flood and each.first_day <= @today <= each.last_day)
+// Returns the id of the offer, if there is one.
+fn Model.ask(edit self, member: TestClient, size: Int, days: Int, joins_flood: Bool) -> Text? {
+  open = @floods.first_where(each => joins_flood and each.first_day <= @today() <= each.last_day)
   flood: Text? = open?.id
   offer = ask(member, size, days, reservation: flood)
 
   // Try every lifetime, longest first.
-  for last_day in reverse @today..@today + days + 1 {
-    file = ModelFile { id: "", size, last_day, flood }
+  for last_day in reverse @today()..@today() + days + 1 {
+    file = ModelFile { id: "", owner: member.name, size, last_day, flood, deadline: @minute + 60 }
     trial = Model { ..self, files: @files + [file] }
     if trial.first_unfit_day() is not none { continue }
 
     expect offer.text_at("guaranteed_through") == date_of(last_day)
-    if last_day < @today + days {
+    if last_day < @today() + days {
       expect offer.text_at("first_unfit_day") == date_of(last_day + 1)
     } else {
       expect not offer.contains("first_unfit_day")
     }
 
     id = offer.text_at("id")
-    expect send(member, id, "x".repeat(size)).status() == 200
     @files.push(ModelFile { ..file, id })
+    @every_id.push(id)
+    return id
+  }
+
+  expect offer.status() == 409 and offer.text_at("first_unfit_day") == date_of(@today())
+  none
+}
+
+fn Model.find_own(self, member: TestClient, id: Str) -> Size? {
+  @files.find_where(file => file.id == id and file.owner == member.name)
+}
+
+// The end of an id is random, so files differ.
+fn ModelFile.contents(self) -> Text { @id.last_bytes(@size) }
+
+fn restart(edit rng: random.Rng) {
+  if rng.below(2) == 0 { scenarios.kill() } else { scenarios.power_loss() }
+  scenarios.start([])
+}
+
+// A third of the uploads fail partway, and some others have the wrong size.
+fn Model.upload(edit self, edit rng: random.Rng, member: TestClient, id: Str) {
+  at = @find_own(member, id) else {
+    expect send(member, id, "x").status() == 404
     return
   }
 
-  expect offer.status() == 409 and offer.text_at("first_unfit_day") == date_of(@today)
+  minute = @minute
+  edit file = @files[at]
+  if rng.below(10) == 0 {
+    expect send(member, id, file.contents() + "x").text_at("error") == "wrong_size"
+  } else if file.stage == :stored {
+    expect send(member, id, "x".repeat(file.size)).text_at("error") == "already_uploaded"
+  } else if rng.below(3) == 0 {
+    connection = "upload {rng.below(1 << 60)}"
+    head = raw_head(member, "PUT /files/{id}/content", file.size)
+    _ = scenarios.write(connection, head + "?".repeat(file.size - 1), 200ms)
+    if rng.below(4) == 0 { restart(edit rng) }
+    scenarios.close(connection)
+
+    if file.stage == :offered { file.deadline = minute + minutes_per_day }
+    file.stage = :uploading
+  } else {
+    expect send(member, id, file.contents()).status() == 200
+    file.stage = :stored
+  }
+}
+
+fn Model.download(edit self, member: TestClient, id: Str) {
+  reply = member.get("/files/{id}/content")
+  at = @files.find_where(file => file.id == id and file.stage == :stored) else {
+    expect reply.status() == 404
+    return
+  }
+
+  expect reply.body == @files[at].contents()
+  @files[at].download_days.push(@today())
+}
+
+fn Model.delete(edit self, member: TestClient, id: Str) {
+  own = @find_own(member, id)
+  expect member.delete("/files/{id}").status() == if own is none { 404 } else { 204 }
+  if own is some(at) { _ = @files.remove(at) }
+}
+
+fn Model.pass_time(edit self, ticks: Int, is_server_down: Bool) {
+  @minute += ticks * minutes_per_tick
+  (minute, today) = (@minute, @today())
+  @files.retain(
+    file => file.stage == :stored or (minute < file.deadline and today <= file.last_day)
+  )
+
+  if is_server_down { scenarios.kill() }
+  now = Moment.from_ms(scenarios.checkpoint().at)
+  scenarios.move_clock(march_1.start_of_day() + 1m * minute - now)
+  if is_server_down { scenarios.start([]) }
+  scenarios.wait(3s)  // for the job that withdraws offers
 }
 
 // Checks the server's answer to a request that would lead to `trial`.
@@ -110,28 +213,46 @@ fn Model.reserve(edit self, admin: TestClient, bytes: Int, first_day: Int, lengt
   }
 }
 
-fn Model.take_step(edit self, edit rng: random.Rng, admin: TestClient, member: TestClient) {
-  match rng.below(16) {
-    0..=4 => @upload(member, 1 + rng.below(30), 1 + rng.below(7), joins_flood: rng.below(2) == 0)
-    5..=7 => {
-      days = 1 + rng.below(3)
-      scenarios.move_clock(24h * days)
-      @today += days
+// Usually an offer that's waiting or a file that's here, but sometimes one that has gone.
+fn Model.pick_id(self, edit rng: random.Rng, prefers_offer: Bool = false) -> Text {
+  offers = @files.filter(file => file.stage != :stored)
+  if rng.below(8) == 0 { return rng.choice(@every_id) else "unknown" }
+  rng.choice(if prefers_offer and not offers.is_empty() { offers } else { @files })?.id
+    else "unknown"
+}
+
+// Usually the file's owner.
+fn Model.pick_member(self, edit rng: random.Rng, members: [TestClient], id: Str) -> TestClient {
+  owner = members.first_where(member => @find_own(member, id) is not none)
+  if owner is some(member) and rng.below(5) > 0 { member } else { members[rng.below(members.size)] }
+}
+
+fn Model.take_step(edit self, edit rng: random.Rng, admin: TestClient, members: [TestClient]) {
+  anyone = members[rng.below(members.size)]
+  match rng.below(28) {
+    0..=8 => {
+      offer = @ask(anyone, 1 + rng.below(30), 1 + rng.below(7), joins_flood: rng.below(2) == 0)
+      if offer is some(id) and rng.below(4) > 0 { @upload(edit rng, anyone, id) }
     }
-    8..=10 => if not @files.is_empty() {
-      edit file = @files[rng.below(@files.size)]
-      expect member.get("/files/{file.id}/content").body == "x".repeat(file.size)
-      file.download_days.push(@today)
+    9..=11 => {
+      id = @pick_id(edit rng, prefers_offer: true)
+      @upload(edit rng, @pick_member(edit rng, members, id), id)
     }
-    11..=12 => @reserve(admin, 20 + rng.below(70), @today + rng.below(7), 1 + rng.below(5))
-    13 => if not @files.is_empty() {
-      file = @files.remove(rng.below(@files.size))
-      expect member.delete("/files/{file.id}").status() == 204
+
+    // An hour is between two and three ticks, and a day is just under 58.
+    12..=14 => @pass_time(1 + rng.below(3), is_server_down: false)
+    15..=18 => @pass_time(30 + rng.below(140), is_server_down: rng.below(8) == 0)
+    19..=21 => @download(anyone, @pick_id(edit rng))
+    22..=23 => @reserve(admin, 20 + rng.below(70), @today() + rng.below(7), 1 + rng.below(5))
+    24 => {
+      id = @pick_id(edit rng)
+      @delete(@pick_member(edit rng, members, id), id)
     }
-    14 => if not @floods.is_empty() {
+    25 => if not @floods.is_empty() {
       flood = @floods.remove(rng.below(@floods.size))
       expect admin.delete("/reservations/{flood.id}").status() == 204
     }
+    26 => restart(edit rng)
     else => {
       capacity = 60 + rng.below(60)
       if is_accepted(resize(admin, capacity), Model { ..self, capacity }) { @capacity = capacity }
@@ -141,31 +262,61 @@ fn Model.take_step(edit self, edit rng: random.Rng, admin: TestClient, member: T
   @make_room()
 }
 
-fn Model.compare(self, member: TestClient) {
-  files = member.get("/files")
-  expect files.int_at("files.size") == @files.size
-  for i, file in @files { expect files.text_at("files.{i}.id") == file.id }
+fn Model.expect_shown(self, file: ModelFile, shown: json.Node) {
+  status: Str = match file.stage {
+    :offered => "offered"
+    :uploading => "uploading"
+    :stored => if file.last_day < @today() { "lingering" } else { "guaranteed" }
+  }
 
-  queue = member.get("/next-to-go")
-  expect queue.int_at("queue_length") == @queue().size
-  for i, file in @queue() { expect queue.text_at("yours.{i}.file.id") == file.id }
+  expect shown.at("id").text() == file.id and shown.at("status").text() == status
+  expect shown.at("guaranteed_through").text() == date_of(file.last_day)
+  expect shown.at("recent_downloads").int() == @recent_downloads(file)
+}
 
-  forecast = member.get("/forecast?days={horizon}")
+// A member is shown all of their own files, and nobody else's.
+fn Model.compare_files(self, member: TestClient) {
+  listing = json.parse(member.get("/files").body)
+  own = @files.filter(file => file.owner == member.name)
+  expect listing.at("files").items().count() == own.size
+  for i, file in own { @expect_shown(file, listing.at("files").item(i)) }
+
+  (queue, page) = (@queue(), json.parse(member.get("/next-to-go").body))
+  expect page.at("queue_length").int() == queue.size
+  var shown_count = 0
+  for ahead, file in queue {
+    if file.owner != member.name { continue }
+    place = page.at("yours").item(shown_count)
+    headroom = @capacity - @on_disk() + queue[..ahead].sum(each => each.size)
+    expect place.at("position").int() == ahead + 1 and place.at("headroom").int() == headroom
+    @expect_shown(file, place.at("file"))
+    shown_count += 1
+  }
+
+  expect page.at("yours").items().count() == shown_count
+}
+
+fn Model.compare_forecast(self, member: TestClient) {
+  forecast = json.parse(member.get("/forecast?days={horizon}").body)
+  expect forecast.at("on_disk").int() == @on_disk()
   for i in 0..horizon {
-    expect forecast.int_at("days.{i}.guaranteed") == @guaranteed(@today + i)
-    expect forecast.int_at("days.{i}.reserved") == @reserved(@today + i)
-    expect forecast.int_at("days.{i}.free") >= 0
+    day = forecast.at("days").item(i)
+    expect day.at("guaranteed").int() == @guaranteed(@today() + i)
+    expect day.at("reserved").int() == @reserved(@today() + i)
+    expect day.at("free").int() >= 0
   }
 }
 
 test "the server does what the model does for four weeks" (seed: u64) {
   set_time_limit(120s)
   with_server(() => {
-    (admin, member) = (log_in("boss"), new_member("ann"))
+    (admin, members) = (log_in("boss"), [new_member("ann"), new_member("bo")])
     var model = Model {}, rng = random.new(seed)
-    while model.today < 27 {
-      model.take_step(edit rng, admin, member)
-      model.compare(member)
+    model.pass_time(0, is_server_down: false)
+    while model.today() < 27 {
+      model.take_step(edit rng, admin, members)
+      for member in members { model.compare_files(member) }
+      model.compare_forecast(members[0])
     }
   })
 }
