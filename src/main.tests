@@ -44,7 +44,7 @@ test "each route keeps members apart" {
     :shared_table("downloads"),
     :shared_reply("GET /forecast"),
     :shared_reply("GET /reservations"),
-    // Positions count everyone's files. lingering.tests checks that only the caller's are shown.
+    // Positions count everyone's files. privacy.tests checks that they give nothing else away.
     :shared_reply("GET /next-to-go"),
   ])
 }
