@@ -1,5 +1,7 @@
 // Files past their guarantee stay until their room is needed. Owners see the same queue that
 // removals follow.
+part lingerers
+
 import error
 import json { Json }
 import time { Date }
@@ -8,6 +10,7 @@ import server/verbs { Verbs }
 import ./access
 import ./queue { Lingerer, Place }
 import ./state { database, State }
+import ./tally
 import ./views { FileView }
 
 pub fn add_routes(edit router: http.Router<Text>) { router.read("GET /next-to-go", next_to_go) }
@@ -16,38 +19,90 @@ spec fn is_past_guarantee(state: State, id: Text, today: Date) -> Bool {
   state.files.row(id) is some(file) and file.guaranteed_through < today
 }
 
-// In the order that their guarantees ended, which settles ties in the queue. So once it has found
-// `wanted` files with no recent downloads, no later file could go before those, and it stops.
-fn lingerers(state: State, today: Date, wanted: Size) -> List<Lingerer> {
-  claim every file in result { is_past_guarantee(state, file.id, today) }
+spec fn is_lingering(state: State, id: Text, today: Date) -> Bool {
+  is_past_guarantee(state, id, today) and state.files.row(id)?.stage is not some(:offered(_))
+}
 
-  var files = List<Lingerer>(), idle_count = 0
-  for row in state.files.all_by(it => it.guarantee).before(today) {
-    if idle_count == wanted { break }
-    (id, file) = (row.key(), row.value())
-    if file.lingers(today) {
-      recent_downloads = state.recent_downloads(id, today)
-      if recent_downloads == 0 { idle_count += 1 }
-      files.push(Lingerer { id, size: file.size, recent_downloads })
+spec fn size_of(state: State, id: Text) -> Int { state.files.row(id)?.size else 0 }
+
+spec fn downloads_of(state: State, id: Text, today: Date) -> Int {
+  if state.downloads.row(id) is some(counts) { tally.in_last_week(counts, today) } else { 0 }
+}
+
+// A file's headroom is the empty room, and that of the files ahead of it.
+spec fn are_headrooms_right(state: State, places: [Place]) -> Bool {
+  every i, place in places {
+    place.headroom
+      == if i == 0 {
+        state.empty_bytes()
+      } else {
+        places[i - 1].headroom + size_of(state, places[i - 1].id)
+      }
+  }
+}
+
+// Fewer recent downloads per byte come first.
+spec fn is_in_order(state: State, places: [Place], today: Date) -> Bool {
+  every j in 0..places.size {
+    every i in 0..j {
+      downloads_of(state, places[i].id, today) * size_of(state, places[j].id)
+        <= downloads_of(state, places[j].id, today) * size_of(state, places[i].id)
+    }
+  }
+}
+
+// The queue that owners are shown.
+fn removal_queue(state: State, today: Date) -> List<Place> {
+  claim every place in result { is_lingering(state, place.id, today) }
+  claim every id: Text {
+    if is_lingering(state, id, today) {
+      any place in result { place.id == id }
     }
   }
 
-  files
+  claim is_in_order(state, result, today)
+  claim are_headrooms_right(state, result)
+  claim every place in result { place.headroom >= state.empty_bytes() }
+
+  files = queue.ranked(all_lingerers(state, today))
+  prove every file in files {
+    is_lingering(state, file.id, today) and is_described(state, file, today)
+  }
+
+  prove every id: Text {
+    if is_lingering(state, id, today) { files.has(described(state, id, today)) }
+  }
+
+  queue.places(files, state.empty_bytes())
 }
 
-// The first `length` places in the queue.
-fn removal_queue(state: State, today: Date, length: Size) -> List<Place> {
-  claim every place in result { is_past_guarantee(state, place.id, today) }
+// The first `length` places in that queue, which can usually be found without ranking all of it.
+fn front_of_queue(state: State, today: Date, length: Size) -> List<Place> {
+  claim every place in result { is_lingering(state, place.id, today) }
+  claim if removal_queue(state, today) returns whole { result == whole.first_items(length) }
 
-  var files = lingerers(state, today, length)
-  queue.rank(edit files)
-  queue.places(files.first_items(length), state.empty_bytes())
+  files = first_lingerers(state, today, length)
+  prove if all_lingerers(state, today) returns all {
+    files.is_prefix_of(all) and (files == all or queue.idle(files).size >= length)
+  }
+
+  first = queue.ranked(files)
+  prove if all_lingerers(state, today) returns all {
+    if queue.ranked(all) returns whole { first.first_items(length) == whole.first_items(length) }
+  }
+
+  queue.places(first.first_items(length), state.empty_bytes())
 }
 
 spec fn only_lingerers_went(before: State, after: State, today: Date) -> Bool {
   every id: Text {
     is_past_guarantee(before, id, today) or identical(after.files.row(id), before.files.row(id))
   }
+}
+
+// Whether these places say that the file's room is needed for `incoming` bytes.
+spec fn has_to_go(places: [Place], id: Text, incoming: Int) -> Bool {
+  any place in places { place.id == id and place.headroom < incoming }
 }
 
 // Other writers wait for a change, and it has a limit on CPU time.
@@ -63,11 +118,31 @@ pub fn make_room(
 ) -> Bool {
   claim only_lingerers_went(old state, state, today)
 
+  // Just those files go whose room is needed, by the queue that their owners are shown.
+  claim if removal_queue(old state, today) returns shown {
+    every id: Text {
+      if has_to_go(shown.first_items(max_removals), id, incoming) {
+        state.files.row(id) is none
+      } else {
+        identical(state.files.row(id), (old state).files.row(id))
+      }
+    }
+  }
+
+  claim if succeeds { result == (incoming <= state.empty_bytes()) }
+
   if incoming <= state.empty_bytes() { return true }
-  places = removal_queue(state, today, max_removals)
-  for place in places {
-    if incoming <= place.headroom { break }
-    state.remove_file(place.id)
+  places = front_of_queue(state, today, max_removals)
+  for done, place in places {
+    invariant every id: Text {
+      if has_to_go(places[..done], id, incoming) {
+        state.files.row(id) is none
+      } else {
+        identical(state.files.row(id), (old state).files.row(id))
+      }
+    }
+
+    if incoming > place.headroom { state.remove_file(place.id) }
   }
 
   if incoming <= state.empty_bytes() { return true }
@@ -87,7 +162,7 @@ data NextToGo is Json { queue_length: Int, yours: List<PlaceView> }
 fn next_to_go(caller: SignedIn<Text>, request: Request, wanted: HowMany) -> NextToGo {
   now = Clock.now()
   database.read(request, state => {
-    places = removal_queue(state, time.date(now), state.files.size())
+    places = removal_queue(state, time.date(now))
     var yours = List<PlaceView>()
     for ahead, Place { id, headroom } in places {
       if yours.size == wanted.limit { break }

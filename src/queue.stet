@@ -6,7 +6,7 @@ pub data Lingerer { id: Text, size: ByteCount, recent_downloads: Size }
 // The file goes once more than `headroom` bytes arrive, so a negative one means now.
 pub data Place { id: Text, headroom: Int }
 
-spec fn is_no_more_wanted_per_byte(a: Lingerer, b: Lingerer) -> Bool {
+pub spec fn is_no_more_wanted_per_byte(a: Lingerer, b: Lingerer) -> Bool {
   a.recent_downloads * b.size <= b.recent_downloads * a.size
 }
 
@@ -15,28 +15,41 @@ fn goes_before(a: Lingerer, b: Lingerer) -> Bool {
   i128(a.recent_downloads) * i128(b.size) < i128(b.recent_downloads) * i128(a.size)
 }
 
-// Puts the first to go first. Ties stay in the order that they came in.
-pub fn rank(edit files: List<Lingerer>) {
-  claim is_permutation(files, old files)
-  claim every i in 1..files.size { is_no_more_wanted_per_byte(files[i - 1], files[i]) }
+// Those with no recent downloads. They all tie, and go before any other.
+pub spec fn idle(files: [Lingerer]) -> [Lingerer] {
+  files.filter(file => file.recent_downloads == 0)
+}
 
-  files.sort_with(goes_before)
+// Puts the first to go first. Ties stay in the order that they came in.
+pub fn ranked(files: [Lingerer]) -> List<Lingerer> {
+  claim is_permutation(result, files)
+  claim every j in 0..result.size {
+    every i in 0..j { is_no_more_wanted_per_byte(result[i], result[j]) }
+  }
+
+  claim idle(files).is_prefix_of(result)
+
+  var downloaded = files.filter(file => file.recent_downloads != 0)
+  downloaded.sort_with(goes_before)
+  files.filter(file => file.recent_downloads == 0) + downloaded
 }
 
 // `free` is the room that holds no bytes, which is negative if the disk is over capacity.
-pub fn places(ranked: [Lingerer], free: Int) -> List<Place> {
-  claim result.size == ranked.size
-  claim every i in 0..ranked.size {
-    result[i].id == ranked[i].id and result[i].headroom == free + ranked[..i].sum(file => file.size)
+pub fn places(files: [Lingerer], free: Int) -> List<Place> {
+  claim result.size == files.size
+  claim every i in 0..files.size {
+    result[i].id == files[i].id and result[i].headroom == free + files[..i].sum(file => file.size)
+  }
+
+  claim every i in 1..files.size {
+    result[i].headroom == result[i - 1].headroom + files[i - 1].size
   }
 
   // Nothing has to go while there's room for everything.
-  claim if free >= 0 {
-    every place in result { place.headroom >= 0 }
-  }
+  claim every place in result { place.headroom >= free }
 
   var queue = List<Place>(), headroom = free
-  for file in ranked {
+  for file in files {
     queue.push(Place { id: file.id, headroom })
     headroom += file.size
   }

@@ -1,7 +1,6 @@
 fn order_of(files: [(Str, ByteCount, Size)]) -> Text {
-  var ranked = files.map(((id, size, recent_downloads)) => Lingerer { id, size, recent_downloads })
-  rank(edit ranked)
-  ranked.map(file => file.id).join(" ")
+  lingerers = files.map(((id, size, recent_downloads)) => Lingerer { id, size, recent_downloads })
+  ranked(lingerers).map(file => file.id).join(" ")
 }
 
 expect order_of([]) == ""
@@ -10,6 +9,6 @@ expect order_of([("b", 20, 2), ("a", 10, 1), ("d", 1, 0), ("c", 9, 0)]) == "d c 
 expect order_of([("a", (1 << 50) - 1, 1 << 56), ("b", 1 << 50, 1 << 56)]) == "b a"
 
 test "a file's headroom is the free room, and that of the files ahead of it" {
-  ranked = [10, 20, 30].map(size => Lingerer { id: "{size}", size, recent_downloads: 0 })
-  expect places(ranked, -10).map(place => place.headroom) == [-10, 0, 20]
+  files = [10, 20, 30].map(size => Lingerer { id: "{size}", size, recent_downloads: 0 })
+  expect places(files, -10).map(place => place.headroom) == [-10, 0, 20]
 }

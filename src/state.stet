@@ -13,25 +13,26 @@ const max_files_per_member = 10_000
 // Room that's set aside for a flood of uploads, on each day from the first to the last.
 pub data Reservation { name: Name, bytes: ByteCount, first_day: Date, last_day: Date }
 
-pub data ReservationIndexes { last_day: store.Index<Date> }
+// Indexes hold days by number, since a proof can't follow a range of Dates.
+pub data ReservationIndexes { last_day: store.Index<Int> }
 
 pub ReservationIndexes is store.Indexes<Text, Reservation> {
   fn add_keys(edit self, _id: Text, reservation: Reservation) {
-    @last_day.add(reservation.last_day)
+    @last_day.add(reservation.last_day.day_number())
   }
 }
 
 pub data FileIndexes {
   owner: store.Index<Text>,
-  guarantee: store.Index<(Date, Text)>,  // the bytes that end on each day, in each pool
-  on_disk: store.Index<Text>,            // one total, under the key ""
+  guarantee: store.Index<(Int, Text)>,  // the bytes that end on each day, in each pool
+  on_disk: store.Index<Text>,           // one total, under the key ""
   deadline: store.Due,
 }
 
 pub FileIndexes is store.Indexes<Text, File> {
   fn add_keys(edit self, _id: Text, file: File) {
     @owner.add(file.owner)
-    @guarantee.add_amount((file.guaranteed_through, file.pool), file.size)
+    @guarantee.add_amount((file.guaranteed_through.day_number(), file.pool), file.size)
     @deadline.add(file.deadline())
     if file.is_on_disk() { @on_disk.add_amount("", file.size) }
   }
@@ -70,7 +71,7 @@ pub fn State.recent_downloads(self, id: Str, today: Date) -> Size {
 
 // Those that are open or still to come, with their ids.
 pub fn State.current_reservations(self, today: Date) -> List<(Text, Reservation)> {
-  @reservations.all_by(it => it.last_day).from(today).to_list()
+  @reservations.all_by(it => it.last_day).from(today.day_number()).to_list()
 }
 
 // All that's promised for today or later. It says nothing true of earlier days.
@@ -88,9 +89,9 @@ pub fn State.plan(self, today: Date) -> Plan {
   }
 
   // This hops from one of the index's totals to the next, so a flood of files doesn't slow it.
-  var next = @files.all_by(it => it.guarantee).from(today).limit(1).values()
+  var next = @files.all_by(it => it.guarantee).from(today.day_number()).limit(1).values()
   while next.pop() is some(file) {
-    key = (file.guaranteed_through, file.pool)
+    key = (file.guaranteed_through.day_number(), file.pool)
     bytes = @files.sum_by(it => it.guarantee, key)
     edit pool = pools.get_or_insert(file.pool, Pool { id: file.pool })
     pool.guarantees.push(Guarantee { bytes, last_day: file.guaranteed_through.day_number() })
