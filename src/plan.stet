@@ -15,21 +15,21 @@ pub data Pool { id: Text, reserved: Reserved? = none, guarantees: List<Guarantee
 pub data Plan { capacity: Size, pools: List<Pool> }
 
 // The claims' own definitions. Keep them apart from the code, so that one slip can't change both.
-spec fn promised(guarantees: [Guarantee], day: Int) -> Int {
+pub spec fn promised(guarantees: [Guarantee], day: Int) -> Int {
   guarantees.sum(guarantee => if day <= guarantee.last_day { guarantee.bytes } else { 0 })
 }
 
-spec fn set_aside(reserved: Reserved?, day: Int) -> Int {
+pub spec fn set_aside(reserved: Reserved?, day: Int) -> Int {
   if reserved is some(room) and room.first_day <= day <= room.last_day { room.bytes } else { 0 }
 }
 
-spec fn needed(pool: Pool, day: Int) -> Int {
+pub spec fn needed(pool: Pool, day: Int) -> Int {
   max(promised(pool.guarantees, day), set_aside(pool.reserved, day))
 }
 
-spec fn load(plan: Plan, day: Int) -> Int { plan.pools.sum(pool => needed(pool, day)) }
+pub spec fn load(plan: Plan, day: Int) -> Int { plan.pools.sum(pool => needed(pool, day)) }
 
-spec fn fits(plan: Plan, day: Int) -> Bool { load(plan, day) <= plan.capacity }
+pub spec fn fits(plan: Plan, day: Int) -> Bool { load(plan, day) <= plan.capacity }
 
 fn Pool.guaranteed_on(self, day: Day) -> Int {
   claim result == promised(@guarantees, day)
@@ -121,7 +121,7 @@ pub proof fn guaranteed_files_fit_on_the_disk(plan: Plan, day: Int) {
 pub data Offer { last_day: Day, first_unfit_day: Day? = none }
 
 // Whether `day` would still fit if one pool's guarantees for that day grew by `bytes`.
-spec fn has_room(plan: Plan, pool: Pool, bytes: Int, day: Int) -> Bool {
+pub spec fn has_room(plan: Plan, pool: Pool, bytes: Int, day: Int) -> Bool {
   grown = max(promised(pool.guarantees, day) + bytes, set_aside(pool.reserved, day))
   load(plan, day) - needed(pool, day) + grown <= plan.capacity
 }
@@ -171,7 +171,7 @@ pub fn Plan.offer(self, pool: Size, today: Day, wanted: Guarantee) -> Offer? {
   if unfit == today { none } else { Offer { last_day: unfit - 1, first_unfit_day: unfit } }
 }
 
-spec fn is_inside_reservation(pool: Pool, today: Int, wanted: Guarantee) -> Bool {
+pub spec fn is_inside_reservation(pool: Pool, today: Int, wanted: Guarantee) -> Bool {
   pool.reserved is some(room)
     and room.first_day <= today
     and wanted.last_day <= room.last_day

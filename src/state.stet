@@ -1,9 +1,11 @@
 // The stored data, and the rules that every change to it has to pass.
+part promises, proofs/promises
+
 import time { Date }
 import server/saved_state { Tx }
 import server/store
 import ./file { File, ordinary_pool }
-import ./plan { Guarantee, Offer, Plan, Pool, Reserved }
+import ./plan { Guarantee, Offer, Plan, Pool, Reserved, load, needed, promised, set_aside }
 import ./tally { Tally }
 import ./units { ByteCount, end_of_time, Name }
 
@@ -67,55 +69,6 @@ pub fn State.count_download(edit self, id: Str, today: Date) {
 
 pub fn State.recent_downloads(self, id: Str, today: Date) -> Size {
   @downloads.get(id)?.recent(today) else 0
-}
-
-// Those that are open or still to come, with their ids.
-pub fn State.current_reservations(self, today: Date) -> List<(Text, Reservation)> {
-  @reservations.all_by(it => it.last_day).from(today.day_number()).to_list()
-}
-
-// All that's promised for today or later. It says nothing true of earlier days.
-pub fn State.plan(self, today: Date) -> Plan {
-  var pools = Map<Text, Pool>()
-  pools[ordinary_pool] = Pool { id: ordinary_pool }
-  for (id, Reservation { bytes, first_day, last_day, .. }) in @current_reservations(today) {
-    reserved = Reserved {
-      bytes,
-      first_day: first_day.day_number(),
-      last_day: last_day.day_number(),
-    }
-
-    pools[id] = Pool { id, reserved }
-  }
-
-  // This hops from one of the index's totals to the next, so a flood of files doesn't slow it.
-  var next = @files.all_by(it => it.guarantee).from(today.day_number()).limit(1).values()
-  while next.pop() is some(file) {
-    key = (file.guaranteed_through.day_number(), file.pool)
-    bytes = @files.sum_by(it => it.guarantee, key)
-    edit pool = pools.get_or_insert(file.pool, Pool { id: file.pool })
-    pool.guarantees.push(Guarantee { bytes, last_day: file.guaranteed_through.day_number() })
-    next = @files.all_by(it => it.guarantee).after(key).limit(1).values()
-  }
-
-  Plan { capacity: @capacity, pools: pools.values() }
-}
-
-// `pool` is the ordinary one, or a current reservation's.
-pub fn State.offer(self, pool: Str, bytes: ByteCount, today: Date, last_wanted: Date) -> Offer? {
-  plan = @plan(today)
-  position = plan.pools.find_where(each => each.id == pool) else panic("the plan has that pool")
-  plan.offer(position, today.day_number(), Guarantee { bytes, last_day: last_wanted.day_number() })
-}
-
-// The first of these days on which guarantees and reservations exceed capacity.
-pub fn State.first_overfull_day(self, from: Date, through: Date) -> Date? {
-  day = try @plan(from).first_overfull_day(from.day_number(), through.day_number())
-  Date.from_day_number(day)
-}
-
-fn State.fits(self, from: Date, through: Date) -> Bool {
-  through < from or @first_overfull_day(from, through) is none
 }
 
 pub State is saved_state.Stored {

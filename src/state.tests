@@ -85,3 +85,34 @@ test "lingering files have to make way" {
   expect not is_allowed(before, "ann", state => state.files.put("b", stored(41, 10)))
   expect is_allowed(before, "bo", state => state.files.remove("a"))
 }
+
+type Small = Int where 1 <= it <= 3
+
+type FileEdit =
+  | put(id: Small, size: ByteCount, last_day: Small, pool: Small, has_begun: Bool)
+  | remove(id: Small)
+
+// The proofs about capacity suppose that these totals are right.
+test "the indexes' totals are those of the rows, after any edits" (edits: List<FileEdit>) {
+  var state = empty()
+  for change in edits {
+    match change {
+      :put(id, size, last_day, pool, has_begun) => {
+        var file = File { ..offered(size, last_day), pool: "{pool}" }
+        if has_begun { file.begin_upload(march(1).start_of_day()) }
+        state.files.put("{id}", file)
+      }
+      :remove(id) => state.remove_file("{id}")
+    }
+
+    files = state.files.all().values()
+    expect state.bytes_on_disk()
+      == files.filter(file => file.stage is not :offered(_)).sum(file => file.size)
+    for day in 1..=3 {
+      for pool in ["1", "2", "3"] {
+        ending = files.filter(file => file.guaranteed_through == march(day) and file.pool == pool)
+        expect state.indexed_total((march(day).day_number(), pool)) == ending.sum(file => file.size)
+      }
+    }
+  }
+}

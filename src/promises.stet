@@ -1,0 +1,214 @@
+// What the stored files and reservations promise for each day, and the plan that's made from them.
+part of state
+
+// The claims' own definitions, which go by the stored rows and use no index.
+pub spec fn State.guaranteed(self, day: Int) -> Int {
+  @files.entries().sum(((_, file)) => kept_on(file, day))
+}
+
+spec fn kept_on(file: File, day: Int) -> Int {
+  if day <= file.guaranteed_through.day_number() { file.size } else { 0 }
+}
+
+pub spec fn State.guaranteed_in(self, pool: Text, day: Int) -> Int {
+  @files.entries().sum(((_, file)) => if file.pool == pool { kept_on(file, day) } else { 0 })
+}
+
+pub spec fn State.reserved_for(self, pool: Text, day: Int) -> Int {
+  reservation = @reservations.row(pool) else return 0
+  is_open = reservation.first_day.day_number() <= day <= reservation.last_day.day_number()
+  if is_open { reservation.bytes } else { 0 }
+}
+
+pub spec fn State.unused_in(self, pool: Text, day: Int) -> Int {
+  max(@reserved_for(pool, day) - @guaranteed_in(pool, day), 0)
+}
+
+// Guarantees and reservations together. A file that draws on a reservation counts once.
+pub spec fn State.load(self, day: Int) -> Int {
+  @guaranteed(day) + @reservations.entries().sum(((id, _)) => @unused_in(id, day))
+}
+
+pub spec fn State.fits_on(self, day: Int) -> Bool { @load(day) <= @capacity }
+
+spec fn key_of(file: File) -> (Int, Text) { (file.guaranteed_through.day_number(), file.pool) }
+
+spec fn sizes_with_key(state: State, key: (Int, Text)) -> Int {
+  state.files.entries().sum(((_, file)) => if key_of(file) == key { file.size } else { 0 })
+}
+
+// The store adds up the sizes under each key of an index, and a proof can't see that it does. So
+// the claims here suppose it, and state.tests tests it.
+pub spec fn State.has_true_totals(self) -> Bool {
+  every key: (Int, Text) {
+    if @indexed_total(key) returns total { total == sizes_with_key(self, key) }
+  }
+}
+
+fn State.indexed_total(self, key: (Int, Text)) -> Size { @files.sum_by(it => it.guarantee, key) }
+
+// Those that are open or still to come, with their ids.
+pub fn State.current_reservations(self, today: Date) -> List<(Text, Reservation)> {
+  claim every (id, reservation) in result { identical(@reservations.row(id), some(reservation)) }
+  claim every id: Text {
+    if @reservations.row(id) is some(row) and row.last_day.day_number() >= today.day_number() {
+      any (found, _) in result { found == id }
+    }
+  }
+
+  @reservations.all_by(it => it.last_day).from(today.day_number()).to_list()
+}
+
+// A pool for each current reservation and the ordinary one, with no guarantees yet.
+fn State.empty_pools(self, today: Date) -> Map<Text, Pool> {
+  claim every id, pool in result { pool.id == id and pool.guarantees.is_empty() }
+  claim every id: Text, day: Int {
+    if day >= today.day_number() {
+      set_aside(result.get(id)?.reserved, day) == @reserved_for(id, day)
+    }
+  }
+
+  var pools = Map<Text, Pool>()
+  pools[ordinary_pool] = Pool { id: ordinary_pool }
+  current = @current_reservations(today)
+  for done, (id, Reservation { bytes, first_day, last_day, .. }) in current {
+    invariant every key, pool in pools { pool.id == key and pool.guarantees.is_empty() }
+    invariant every key: Text, day: Int {
+      set_aside(pools.get(key)?.reserved, day)
+        == if any (found, _) in current[..done] { found == key } {
+          @reserved_for(key, day)
+        } else {
+          0
+        }
+    }
+
+    reserved = Reserved {
+      bytes,
+      first_day: first_day.day_number(),
+      last_day: last_day.day_number(),
+    }
+
+    pools[id] = Pool { id, reserved }
+  }
+
+  pools
+}
+
+fn State.first_key_from(self, today: Date) -> (Int, Text)? {
+  claim every id: Text {
+    if @files.row(id) is some(file) and key_of(file).0 >= today.day_number() {
+      result is some(first) and first <= key_of(file)
+    }
+  }
+
+  files = @files.all_by(it => it.guarantee).from(today.day_number()).limit(1).values()
+  if files.is_empty() { none } else { (files[0].guaranteed_through.day_number(), files[0].pool) }
+}
+
+fn State.key_after(self, key: (Int, Text)) -> (Int, Text)? {
+  claim if result is some(next) { key < next }
+  claim every id: Text {
+    if @files.row(id) is some(file) and key < key_of(file) {
+      result is some(next) and next <= key_of(file)
+    }
+  }
+
+  files = @files.all_by(it => it.guarantee).after(key).limit(1).values()
+  if files.is_empty() { none } else { (files[0].guaranteed_through.day_number(), files[0].pool) }
+}
+
+// All that's promised for today or later. It says nothing true of earlier days.
+pub fn State.plan(self, today: Date) -> Plan {
+  claim result.capacity == @capacity
+  claim if @has_true_totals() {
+    every day: Int {
+      if day >= today.day_number() { is_true_on(self, result, day) }
+    }
+  }
+
+  var pools = @empty_pools(today)
+
+  // This hops from one of the index's totals to the next, so a flood of files doesn't slow it.
+  var next = @first_key_from(today)
+  while next is some(key) {
+    invariant every id, pool in pools { pool.id == id }
+    invariant every id: Text, day: Int {
+      if day >= today.day_number() {
+        set_aside(pools.get(id)?.reserved, day) == @reserved_for(id, day)
+      }
+    }
+
+    invariant if @has_true_totals() {
+      every id: Text, day: Int {
+        if day >= today.day_number() {
+          promised_in(pools, id, day) == guaranteed_before(self, next, id, day)
+        }
+      }
+    }
+
+    (last_day, id) = copy key
+    bytes = @indexed_total(key)
+    following = @key_after(key)
+    prove every other: Text, day: Int {
+      guaranteed_before(self, following, other, day)
+        == guaranteed_before(self, some(key), other, day)
+          + if other == id and day <= last_day { sizes_with_key(self, key) } else { 0 }
+    } by {
+      one_hop(self, key, following, other, day)
+    }
+
+    edit pool = pools.get_or_insert(id, Pool { id })
+    pool.guarantees.push(Guarantee { bytes, last_day })
+    next = following
+  }
+
+  plan = Plan { capacity: @capacity, pools: pools.values() }
+  prove every day: Int {
+    if @has_true_totals() and day >= today.day_number() { is_true_on(self, plan, day) }
+  } by {
+    if @has_true_totals() and day >= today.day_number() { pools_add_up(self, pools, day) }
+  }
+
+  plan
+}
+
+pub spec fn is_true_on(state: State, plan: Plan, day: Int) -> Bool {
+  load(plan, day) == state.load(day)
+    and plan.pools.sum(pool => promised(pool.guarantees, day)) == state.guaranteed(day)
+    and every pool in plan.pools { matches_rows(state, pool, day) }
+}
+
+spec fn matches_rows(state: State, pool: Pool, day: Int) -> Bool {
+  promised(pool.guarantees, day) == state.guaranteed_in(pool.id, day)
+    and set_aside(pool.reserved, day) == state.reserved_for(pool.id, day)
+}
+
+// `pool` is the ordinary one, or a current reservation's.
+pub fn State.offer(self, pool: Str, bytes: ByteCount, today: Date, last_wanted: Date) -> Offer? {
+  plan = @plan(today)
+  position = plan.pools.find_where(each => each.id == pool) else panic("the plan has that pool")
+  plan.offer(position, today.day_number(), Guarantee { bytes, last_day: last_wanted.day_number() })
+}
+
+// The first of these days on which guarantees and reservations exceed capacity.
+pub fn State.first_overfull_day(self, from: Date, through: Date) -> Date? {
+  claim if @has_true_totals() {
+    match result {
+      none => every day in from.day_number()..=through.day_number() { @fits_on(day) }
+      some(first) => from.day_number() <= first.day_number() <= through.day_number()
+        and not @fits_on(first.day_number())
+        and every day in from.day_number()..first.day_number() { @fits_on(day) }
+    }
+  }
+
+  day = try @plan(from).first_overfull_day(from.day_number(), through.day_number())
+  Date.from_day_number(day)
+}
+
+fn State.fits(self, from: Date, through: Date) -> Bool {
+  claim if @has_true_totals() and result {
+    every day in from.day_number()..=through.day_number() { @fits_on(day) }
+  }
+
+  through < from or @first_overfull_day(from, through) is none
+}

@@ -1,0 +1,115 @@
+// The lemmas behind promises.stet's claims.
+part of state
+
+spec fn promised_in(pools: Map<Text, Pool>, id: Text, day: Int) -> Int {
+  if pools.get(id) is some(pool) { promised(pool.guarantees, day) } else { 0 }
+}
+
+spec fn is_before(file: File, end: (Int, Text)?) -> Bool {
+  not (end is some(key) and key <= key_of(file))
+}
+
+// A pool's guarantees for a day, among the files that come before `end` in the index.
+spec fn guaranteed_before(state: State, end: (Int, Text)?, pool: Text, day: Int) -> Int {
+  state.files.entries().sum(((_, file)) => if file.pool == pool and is_before(file, end) {
+    kept_on(file, day)
+  } else {
+    0
+  })
+}
+
+proof fn one_hop(state: State, key: (Int, Text), following: (Int, Text)?, pool: Text, day: Int) {
+  require if following is some(next) { key < next }
+  require every (_, file) in state.files.entries() {
+    if key < key_of(file) { following is some(next) and next <= key_of(file) }
+  }
+
+  claim guaranteed_before(state, following, pool, day)
+    == guaranteed_before(state, some(key), pool, day)
+      + if pool == key.1 and day <= key.0 { sizes_with_key(state, key) } else { 0 }
+}
+
+proof fn one_match(ids: [Text], wanted: Text, amount: Int) {
+  require ids.all_distinct(id => id)
+  claim ids.sum(id => if id == wanted { amount } else { 0 })
+    == if ids.has(wanted) { amount } else { 0 }
+}
+
+// Two lists of ids give the same sum if each has every id that adds anything.
+proof fn same_ids_count(a: [Text], b: [Text], amount: fn(Text) -> Int) {
+  require a.all_distinct(id => id), b.all_distinct(id => id)
+  require every id in a { amount(id) == 0 or b.has(id) }
+  require every id in b { amount(id) == 0 or a.has(id) }
+  claim a.sum(amount) == b.sum(amount)
+
+  prove every x in a {
+    amount(x) == b.sum(y => if x == y { amount(x) } else { 0 })
+  } by {
+    one_match(b, x, amount(x))
+  }
+
+  prove every y in b {
+    amount(y) == a.sum(x => if x == y { amount(x) } else { 0 })
+  } by {
+    one_match(a, y, amount(y))
+  }
+
+  sum_by_rows_or_columns(a, b, (x, y) => if x == y { amount(x) } else { 0 }, amount, amount)
+}
+
+proof fn each_file_has_one_pool(state: State, ids: [Text], day: Int) {
+  require ids.all_distinct(id => id)
+  require every id: Text { state.guaranteed_in(id, day) == 0 or ids.has(id) }
+  claim ids.sum(id => state.guaranteed_in(id, day)) == state.guaranteed(day)
+
+  rows = state.files.entries()
+  prove every (_, file) in rows { kept_on(file, day) <= state.guaranteed_in(file.pool, day) }
+  prove every (_, file) in rows {
+    kept_on(file, day) == ids.sum(id => if file.pool == id { kept_on(file, day) } else { 0 })
+  } by {
+    one_match(ids, file.pool, kept_on(file, day))
+  }
+
+  sum_by_rows_or_columns(
+    ids,
+    rows,
+    (id, (_, file)) => if file.pool == id { kept_on(file, day) } else { 0 },
+    id => state.guaranteed_in(id, day),
+    ((_, file)) => kept_on(file, day),
+  )
+}
+
+proof fn each_reservation_has_one_pool(state: State, ids: [Text], day: Int) {
+  require ids.all_distinct(id => id)
+  require every id: Text { state.reserved_for(id, day) == 0 or ids.has(id) }
+  claim ids.sum(id => state.unused_in(id, day))
+    == state.reservations.entries().sum(((id, _)) => state.unused_in(id, day))
+
+  stored = state.reservations.entries().map(((id, _)) => id)
+  prove stored.all_distinct(id => id)
+  prove every id: Text { state.guaranteed_in(id, day) >= 0 }
+  prove every id: Text { state.reservations.row(id) is none or stored.has(id) }
+  same_ids_count(ids, stored, id => state.unused_in(id, day))
+}
+
+proof fn pools_add_up(state: State, pools: Map<Text, Pool>, day: Int) {
+  require every id, pool in pools { pool.id == id }
+  require every id: Text {
+    set_aside(pools.get(id)?.reserved, day) == state.reserved_for(id, day)
+  }
+
+  require every id: Text { promised_in(pools, id, day) == state.guaranteed_in(id, day) }
+  claim is_true_on(state, Plan { capacity: state.capacity, pools: pools.values() }, day)
+
+  (list, ids) = (pools.values(), pools.values().map(pool => pool.id))
+  prove ids.all_distinct(id => id)
+  prove every id: Text { pools.has(id) == ids.has(id) }
+  prove every pool in list { matches_rows(state, pool, day) }
+  each_file_has_one_pool(state, ids, day)
+  each_reservation_has_one_pool(state, ids, day)
+  prove list.sum(pool => promised(pool.guarantees, day))
+    == ids.sum(id => state.guaranteed_in(id, day))
+  prove list.sum(pool => needed(pool, day))
+    == list.sum(pool => promised(pool.guarantees, day))
+      + list.sum(pool => state.unused_in(pool.id, day))
+}
