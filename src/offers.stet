@@ -8,8 +8,8 @@ import server/saved_state { Tx }
 import server/verbs { Verbs }
 import ./file { File, ordinary_pool, Stage }
 import ./refusals
-import ./state { database, State }
-import ./units { ByteCount, Name }
+import ./state { database, Lifetime, State }
+import ./units { ByteCount, end_of_time, Name }
 import ./views { FileView }
 
 pub fn add_routes(edit router: http.Router<Text>) {
@@ -19,32 +19,74 @@ pub fn add_routes(edit router: http.Router<Text>) {
   })
 }
 
-type Lifetime = Int where 1 <= it <= 3_650
-data Wanted is Json { name: Name, size: ByteCount, days: Lifetime, reservation: Text? }
+type Days = Int where 1 <= it <= 3_650
+data Wanted is Json { name: Name, size: ByteCount, days: Days, reservation: Text? }
 
 fn make_offer(caller: SignedIn<Text>, request: Request, wanted: Wanted) -> Response {
   database.write(request, caller, (state, tx) => {
-    today = time.date(tx.now)
-    last_wanted = error.check_field("days", today.plus_days(wanted.days), "goes past the year 9999")
-    pool = pool_for(state, wanted.reservation, today)
-    offer = state.offer(pool, wanted.size, today, last_wanted) else return refusals.no_room(today)
-    guaranteed_through = Date.from_day_number(offer.last_day)
-    first_unfit_day = offer.first_unfit_day.map(day => Date.from_day_number(day))
-
     id = tx.new_id()
-    stage = Stage.new_offer(tx.now, guaranteed_through)
-    file = File {
-      owner: tx.user_id,
-      name: wanted.name,
-      size: wanted.size,
-      guaranteed_through,
-      pool,
-      stage,
-    }
-
-    state.files.insert(id, file)
-    Created(FileView { ..FileView(state, id, file, tx.now), first_unfit_day }).respond()
+    offer = add_offer(edit state, id, tx.user_id, tx.now, wanted)
+      else return refusals.no_room(time.date(tx.now))
+    Created(offer).respond()
   })
+}
+
+spec fn is_open(state: State, reservation_id: Text, today: Date) -> Bool {
+  state.reserved_for(reservation_id, today.day_number()) > 0
+}
+
+// Returns the reply, or none if the file doesn't fit even today.
+fn add_offer(edit state: State, id: Text, owner: Text, now: Moment, wanted: Wanted) -> FileView? {
+  spec first = time.date(now).day_number()
+  spec last = first + wanted.days
+  spec named_pool = wanted.reservation else ordinary_pool
+
+  claim succeeds
+    == (last <= end_of_time.day_number()
+      and if wanted.reservation is some(flood) {
+        is_open(old state, flood, time.date(now))
+      } else {
+        true
+      })
+
+  // The dates in the reply are the longest lifetime that the stored rows leave room for.
+  claim if succeeds and (old state).has_true_totals() {
+    match result {
+      none => not (old state).has_room(named_pool, wanted.size, first)
+      some(FileView { guaranteed_through, first_unfit_day, .. }) => (old state).is_longest(
+        named_pool,
+        wanted.size,
+        first,
+        last,
+        Lifetime { guaranteed_through, first_unfit_day },
+      )
+    }
+  }
+
+  // What the reply promises is what's saved.
+  claim if succeeds and result is some(reply) {
+    reply.id == id
+      and state.files.row(id) is some(file)
+      and (file.owner, file.size, file.pool) == (owner, wanted.size, named_pool)
+      and file.guaranteed_through == reply.guaranteed_through
+  }
+
+  // A flood is never turned away from its own room, whatever else has been promised.
+  claim if succeeds and (old state).has_true_totals() and every day in first..=last {
+    (old state).fits_on(day) and wanted.size <= (old state).unused_in(named_pool, day)
+  } {
+    result is some(reply) and reply.guaranteed_through.day_number() == last
+  }
+
+  today = time.date(now)
+  last_wanted = error.check_field("days", today.plus_days(wanted.days), "goes past the year 9999")
+  pool = pool_for(state, wanted.reservation, today)
+  Lifetime { guaranteed_through, first_unfit_day } =
+    try state.offer(pool, wanted.size, today, last_wanted)
+  stage = Stage.new_offer(now, guaranteed_through)
+  file = File { owner, name: wanted.name, size: wanted.size, guaranteed_through, pool, stage }
+  state.files.insert(id, file)
+  FileView { ..FileView(state, id, file, now), first_unfit_day }
 }
 
 fn pool_for(state: State, reservation_id: Text?, today: Date) -> Text {

@@ -31,6 +31,11 @@ pub spec fn State.load(self, day: Int) -> Int {
 
 pub spec fn State.fits_on(self, day: Int) -> Bool { @load(day) <= @capacity }
 
+// Whether `day` would fit with one more file. The reservation that it names takes what it can.
+pub spec fn State.has_room(self, pool: Text, bytes: Int, day: Int) -> Bool {
+  @load(day) + max(bytes - @unused_in(pool, day), 0) <= @capacity
+}
+
 spec fn key_of(file: File) -> (Int, Text) { (file.guaranteed_through.day_number(), file.pool) }
 
 spec fn sizes_with_key(state: State, key: (Int, Text)) -> Int {
@@ -183,11 +188,62 @@ spec fn matches_rows(state: State, pool: Pool, day: Int) -> Bool {
     and set_aside(pool.reserved, day) == state.reserved_for(pool.id, day)
 }
 
+pub data Lifetime { guaranteed_through: Date, first_unfit_day: Date? }
+
+// Whether a lifetime fits on each of its days, and is all that was wanted or else names the next
+// day, which wouldn't fit.
+pub spec fn State.is_longest(
+  self,
+  pool: Text,
+  bytes: Int,
+  today: Int,
+  last_wanted: Int,
+  lifetime: Lifetime,
+) -> Bool {
+  last = lifetime.guaranteed_through.day_number()
+  today <= last <= last_wanted
+    and (every day in today..=last { @has_room(pool, bytes, day) })
+    and match lifetime.first_unfit_day {
+      none => last == last_wanted
+      some(unfit) => unfit.day_number() == last + 1
+        and last < last_wanted
+        and not @has_room(pool, bytes, last + 1)
+    }
+}
+
 // `pool` is the ordinary one, or a current reservation's.
-pub fn State.offer(self, pool: Str, bytes: ByteCount, today: Date, last_wanted: Date) -> Offer? {
+pub fn State.offer(
+  self,
+  pool: Text,
+  bytes: ByteCount,
+  today: Date,
+  last_wanted: Date,
+) -> Lifetime? {
+  claim if @has_true_totals() {
+    match result {
+      none => not @has_room(pool, bytes, today.day_number())
+      some(lifetime) =>
+        @is_longest(pool, bytes, today.day_number(), last_wanted.day_number(), lifetime)
+    }
+  }
+
   plan = @plan(today)
   position = plan.pools.find_where(each => each.id == pool) else panic("the plan has that pool")
-  plan.offer(position, today.day_number(), Guarantee { bytes, last_day: last_wanted.day_number() })
+  prove every day: Int {
+    if @has_true_totals() and day >= today.day_number() {
+      has_room(plan, plan.pools[position], bytes, day) == @has_room(pool, bytes, day)
+    }
+  }
+
+  offer = try plan.offer(position, today.day_number(), Guarantee {
+    bytes,
+    last_day: last_wanted.day_number(),
+  })
+
+  Lifetime {
+    guaranteed_through: Date.from_day_number(offer.last_day),
+    first_unfit_day: offer.first_unfit_day.map(day => Date.from_day_number(day)),
+  }
 }
 
 // The first of these days on which guarantees and reservations exceed capacity.

@@ -5,7 +5,7 @@ import time { Date }
 import server/saved_state { Tx }
 import server/store
 import ./file { File, ordinary_pool }
-import ./plan { Guarantee, Offer, Plan, Pool, Reserved, load, needed, promised, set_aside }
+import ./plan { Guarantee, Plan, Pool, Reserved, has_room, load, needed, promised, set_aside }
 import ./tally { Tally }
 import ./units { ByteCount, end_of_time, Name }
 
