@@ -52,7 +52,7 @@ spec fn is_in_order(state: State, places: [Place], today: Date) -> Bool {
 }
 
 // The queue that owners are shown.
-fn removal_queue(state: State, today: Date) -> List<Place> {
+pub fn removal_queue(state: State, today: Date) -> List<Place> {
   claim every place in result { is_lingering(state, place.id, today) }
   claim every id: Text {
     if is_lingering(state, id, today) {
@@ -96,13 +96,24 @@ fn front_of_queue(state: State, today: Date, length: Size) -> List<Place> {
 
 spec fn only_lingerers_went(before: State, after: State, today: Date) -> Bool {
   every id: Text {
-    is_past_guarantee(before, id, today) or identical(after.files.row(id), before.files.row(id))
+    is_lingering(before, id, today) or identical(after.files.row(id), before.files.row(id))
   }
 }
 
-// Whether these places say that the file's room is needed for `incoming` bytes.
-spec fn has_to_go(places: [Place], id: Text, incoming: Int) -> Bool {
-  any place in places { place.id == id and place.headroom < incoming }
+// Whether a file has gone if these places say that `incoming` bytes need its room, and is otherwise
+// as it was.
+pub spec fn went_as_shown(
+  before: State,
+  after: State,
+  id: Text,
+  shown: [Place],
+  incoming: Int,
+) -> Bool {
+  if any place in shown { place.id == id and place.headroom < incoming } {
+    after.files.row(id) is none
+  } else {
+    identical(after.files.row(id), before.files.row(id))
+  }
 }
 
 // Other writers wait for a change, and it has a limit on CPU time.
@@ -121,26 +132,21 @@ pub fn make_room(
   // Just those files go whose room is needed, by the queue that their owners are shown.
   claim if removal_queue(old state, today) returns shown {
     every id: Text {
-      if has_to_go(shown.first_items(max_removals), id, incoming) {
-        state.files.row(id) is none
-      } else {
-        identical(state.files.row(id), (old state).files.row(id))
-      }
+      went_as_shown(old state, state, id, shown.first_items(max_removals), incoming)
     }
   }
 
+  claim state.promises_no_more(old state)
   claim if succeeds { result == (incoming <= state.empty_bytes()) }
 
   if incoming <= state.empty_bytes() { return true }
   places = front_of_queue(state, today, max_removals)
   for done, place in places {
     invariant every id: Text {
-      if has_to_go(places[..done], id, incoming) {
-        state.files.row(id) is none
-      } else {
-        identical(state.files.row(id), (old state).files.row(id))
-      }
+      went_as_shown(old state, state, id, places[..done], incoming)
     }
+
+    invariant state.promises_no_more(old state)
 
     if incoming > place.headroom { state.remove_file(place.id) }
   }

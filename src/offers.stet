@@ -63,6 +63,8 @@ fn add_offer(edit state: State, id: Text, owner: Text, now: Moment, wanted: Want
     }
   }
 
+  claim if (old state).has_true_totals() { state.overfills_no_day(old state, time.date(now)) }
+
   // What the reply promises is what's saved.
   claim if succeeds and result is some(reply) {
     reply.id == id
@@ -85,7 +87,7 @@ fn add_offer(edit state: State, id: Text, owner: Text, now: Moment, wanted: Want
     try state.offer(pool, wanted.size, today, last_wanted)
   stage = Stage.new_offer(now, guaranteed_through)
   file = File { owner, name: wanted.name, size: wanted.size, guaranteed_through, pool, stage }
-  state.files.insert(id, file)
+  state.add_file(id, file)
   FileView { ..FileView(state, id, file, now), first_unfit_day }
 }
 

@@ -31,6 +31,17 @@ pub spec fn State.load(self, day: Int) -> Int {
 
 pub spec fn State.fits_on(self, day: Int) -> Bool { @load(day) <= @capacity }
 
+// Whether each day from `today` on that was within capacity still is.
+pub spec fn State.overfills_no_day(self, before: State, today: Date) -> Bool {
+  every day in today.day_number()..=end_of_time.day_number() {
+    @fits_on(day) or not before.fits_on(day)
+  }
+}
+
+pub spec fn State.promises_no_more(self, before: State) -> Bool {
+  @capacity == before.capacity and every day: Int { @load(day) <= before.load(day) }
+}
+
 // Whether `day` would fit with one more file. The reservation that it names takes what it can.
 pub spec fn State.has_room(self, pool: Text, bytes: Int, day: Int) -> Bool {
   @load(day) + max(bytes - @unused_in(pool, day), 0) <= @capacity

@@ -7,7 +7,7 @@ import server/http { Created, Reply, Request, Response, SignedIn, Staff }
 import server/verbs { Verbs }
 import ./lingering
 import ./refusals
-import ./state { database, Reservation }
+import ./state { database, Reservation, State }
 import ./units { ByteCount, end_of_time, Name }
 
 // Each one is a day that every offer may have to try. This is 25 years of quarters.
@@ -25,19 +25,50 @@ data Capacity is Json { bytes: ByteCount }
 
 fn set_capacity(admin: Staff<Text>, request: Request, capacity: Capacity) -> Response {
   database.write(request, admin, (state, tx) => {
-    today = time.date(tx.now)
-    is_lower = capacity.bytes < state.capacity
-    state.capacity = capacity.bytes
-    if is_lower and state.first_overfull_day(today, end_of_time) is some(day) {
-      return refusals.no_room(day)
+    match try_capacity(edit state, time.date(tx.now), capacity.bytes) {
+      some(unfit_day) => refusals.no_room(unfit_day)
+      none => http.json_of(200, capacity)
     }
-
-    if not lingering.make_room(edit state, today, incoming: 0) {
-      fail error.conflict("Too many files would go at once. Lower it in steps.", code: "too_steep")
-    }
-
-    http.json_of(200, capacity)
   })
+}
+
+// If promises would no longer fit, this changes nothing and returns the first such day.
+fn try_capacity(edit state: State, today: Date, bytes: ByteCount) -> Date? {
+  claim if (old state).has_true_totals() { state.overfills_no_day(old state, today) }
+  claim if succeeds and (old state).has_true_totals() {
+    match result {
+      some(day) =>
+        today.day_number() <= day.day_number() and (old state).load(day.day_number()) > bytes
+      none => state.capacity == bytes
+    }
+  }
+
+  // Files go only as the queue says for the new capacity.
+  claim if lingering.removal_queue(State { ..old state, capacity: bytes }, today) returns shown {
+    every id: Text {
+      identical(state.files.row(id), (old state).files.row(id))
+        or lingering.went_as_shown(
+          old state,
+          state,
+          id,
+          shown.first_items(lingering.max_removals_per_change),
+          0,
+        )
+    }
+  }
+
+  if bytes < state.capacity {
+    var trial = copy state
+    trial.capacity = bytes
+    if trial.first_overfull_day(today, end_of_time) is some(day) { return day }
+  }
+
+  state.capacity = bytes
+  if not lingering.make_room(edit state, today, incoming: 0) {
+    fail error.conflict("Too many files would go at once. Lower it in steps.", code: "too_steep")
+  }
+
+  none
 }
 
 data NewReservation is Json { name: Name, bytes: ByteCount, first_day: Date, last_day: Date }
@@ -60,10 +91,28 @@ fn add_reservation(admin: Staff<Text>, request: Request, new: NewReservation) ->
 
     id = tx.new_id()
     reservation = Reservation { name, bytes, first_day, last_day }
-    state.reservations.insert(id, reservation)
-    if state.first_overfull_day(first_day, last_day) is some(day) { return refusals.no_room(day) }
+    if try_reservation(edit state, id, reservation) is some(day) { return refusals.no_room(day) }
     Created(view(id, reservation)).respond()
   })
+}
+
+// If it doesn't fit, this changes nothing and returns the first day that wouldn't.
+fn try_reservation(edit state: State, id: Text, reservation: Reservation) -> Date? {
+  claim if (old state).has_true_totals() {
+    every today: Date { state.overfills_no_day(old state, today) }
+  }
+
+  claim if result is none { identical(state.reservations.row(id), some(reservation)) }
+  claim if (old state).has_true_totals() and result is some(day) {
+    reservation.first_day.day_number() <= day.day_number() <= reservation.last_day.day_number()
+      and (old state).load(day.day_number()) + reservation.bytes > (old state).capacity
+  }
+
+  var trial = copy state
+  trial.add_reservation(id, reservation)
+  unfit_day = trial.first_overfull_day(reservation.first_day, reservation.last_day)
+  if unfit_day is none { state = trial }
+  unfit_day
 }
 
 data Reservations is Json { reservations: List<ReservationView> }
@@ -77,7 +126,7 @@ fn list_reservations(_: SignedIn<Text>, request: Request) -> Reservations {
 fn cancel_reservation(admin: Staff<Text>, request: Request, id: Str) -> Response {
   database.write(request, admin, (state, _) => {
     _ = error.found(state.reservations.get(id))
-    state.reservations.remove(id)
+    state.remove_reservation(id)
     http.empty(204)
   })
 }

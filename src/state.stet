@@ -56,9 +56,55 @@ pub fn State.bytes_on_disk(self) -> Size { @files.sum_by(it => it.on_disk, "") }
 
 pub fn State.empty_bytes(self) -> Int { @capacity - @bytes_on_disk() }
 
-pub fn State.remove_file(edit self, id: Str) {
+pub fn State.add_file(edit self, id: Text, take file: File) {
+  claim every day: Int {
+    @load(day)
+      == (old self).load(day)
+        + max(kept_on(old file, day) - (old self).unused_in((old file).pool, day), 0)
+  } by {
+    file_added(old self, self, id, day)
+  }
+
+  @files.insert(id, file)
+}
+
+// Saves a file whose upload has moved on.
+pub fn State.update_file(edit self, id: Text, take file: File) {
+  proved require @files.row(id) is some(was)
+    and key_of(was) == key_of(file)
+    and was.size == file.size
+  claim @promises_no_more(old self)
+
+  spec before = self
+  @files.put(id, file)
+  prove every day: Int { @load(day) == before.load(day) } by { file_updated(before, self, id, day) }
+}
+
+pub fn State.remove_file(edit self, id: Text) {
+  claim @promises_no_more(old self)
+
+  spec before = self
   @files.remove(id)
   @downloads.remove(id)
+  prove every day: Int { @load(day) <= before.load(day) } by { file_added(self, before, id, day) }
+}
+
+pub fn State.add_reservation(edit self, id: Text, take reservation: Reservation) {
+  claim every day: Int { @load(day) == (old self).load(day) + @unused_in(id, day) } by {
+    reservation_added(old self, self, id, day)
+  }
+
+  @reservations.insert(id, reservation)
+}
+
+pub fn State.remove_reservation(edit self, id: Text) {
+  claim @promises_no_more(old self)
+
+  spec before = self
+  @reservations.remove(id)
+  prove every day: Int { @load(day) <= before.load(day) } by {
+    reservation_added(self, before, id, day)
+  }
 }
 
 pub fn State.count_download(edit self, id: Str, today: Date) {
@@ -92,6 +138,11 @@ pub State is saved_state.Stored {
     is_room_unchanged = capacity == before.capacity
       and reservations.all_changes(before.reservations, (_, _, _) => false)
     tx.guard_rule("only an administrator manages room", is_room_unchanged or tx.role >= admin_role)
+
+    // This is proved of every route and job, and the guard below also tests it at each change.
+    if not tx.skips_proof {
+      proved require if before.has_true_totals() { after.overfills_no_day(before, today) }
+    }
 
     // A change answers only for the days that it could overfill. A clock that's set back revives
     // guarantees, and that mustn't block every other change.

@@ -68,16 +68,39 @@ fn try_to_begin(
   declared_size: Int?,
   max_removals: Size = lingering.max_removals_per_change,
 ) -> File? {
+  claim state.promises_no_more(old state)
+
+  // Other files go only for an offer's first upload, and as the queue says for its size.
+  claim if lingering.removal_queue(old state, time.date(tx.now)) returns shown {
+    every other: Text {
+      other == id
+        or identical(state.files.row(other), (old state).files.row(other))
+        or (old state).files.row(id) is some(offer)
+          and offer.stage is :offered(_)
+          and offer.owner == tx.user_id
+          and lingering.went_as_shown(
+            old state,
+            state,
+            other,
+            shown.first_items(max_removals),
+            offer.size,
+          )
+    }
+  }
+
   var file = access.own_file(state, tx.user_id, id, tx.now)
   if declared_size is some(size) and size != file.size { fail wrong_size() }
 
   // `receive` refuses this, unless it's a repeat under the same idempotency key.
   if file.is_stored() { return file }
 
-  incoming = if file.is_on_disk() { 0 } else { Int(file.size) }
-  if not lingering.make_room(edit state, time.date(tx.now), incoming, max_removals) { return none }
+  today = time.date(tx.now)
+  if not file.is_on_disk() and not lingering.make_room(edit state, today, file.size, max_removals) {
+    return none
+  }
+
   file.begin_upload(tx.now)
-  state.files.put(id, file)
+  state.update_file(id, file)
   file
 }
 
@@ -98,7 +121,7 @@ fn finish(edit state: State, tx: Tx, id: Str, begun: File, contents: attachments
   var file = awaited_file(state, tx, id, begun)
   if contents.blob.size != file.size { fail wrong_size() }
   file.stage = :stored(contents)
-  state.files.put(id, file)
+  state.update_file(id, file)
   FileView(state, id, file, tx.now)
 }
 

@@ -81,7 +81,7 @@ proof fn each_file_has_one_pool(state: State, ids: [Text], day: Int) {
 
 proof fn each_reservation_has_one_pool(state: State, ids: [Text], day: Int) {
   require ids.all_distinct(id => id)
-  require every id: Text { state.reserved_for(id, day) == 0 or ids.has(id) }
+  require every id: Text { state.unused_in(id, day) == 0 or ids.has(id) }
   claim ids.sum(id => state.unused_in(id, day))
     == state.reservations.entries().sum(((id, _)) => state.unused_in(id, day))
 
@@ -105,6 +105,7 @@ proof fn pools_add_up(state: State, pools: Map<Text, Pool>, day: Int) {
   prove ids.all_distinct(id => id)
   prove every id: Text { pools.has(id) == ids.has(id) }
   prove every pool in list { matches_rows(state, pool, day) }
+  prove every id: Text { state.guaranteed_in(id, day) >= 0 }
   each_file_has_one_pool(state, ids, day)
   each_reservation_has_one_pool(state, ids, day)
   prove list.sum(pool => promised(pool.guarantees, day))
@@ -112,4 +113,85 @@ proof fn pools_add_up(state: State, pools: Map<Text, Pool>, day: Int) {
   prove list.sum(pool => needed(pool, day))
     == list.sum(pool => promised(pool.guarantees, day))
       + list.sum(pool => state.unused_in(pool.id, day))
+}
+
+spec fn all_unused(state: State, day: Int) -> Int {
+  state.reservations.entries().sum(((id, _)) => state.unused_in(id, day))
+}
+
+// If only one pool's unused room has changed, the total has changed by as much.
+proof fn one_pool_differs(before: State, after: State, pool: Text, day: Int) {
+  require every id: Text {
+    id == pool or after.unused_in(id, day) == before.unused_in(id, day)
+  }
+
+  claim all_unused(after, day) - all_unused(before, day)
+    == after.unused_in(pool, day) - before.unused_in(pool, day)
+
+  stored = before.reservations.entries().map(((id, _)) => id)
+  ids = if stored.has(pool) { stored } else { stored + [pool] }
+  prove stored.all_distinct(id => id)
+  prove ids.all_distinct(id => id)
+  prove every id: Text { before.reservations.row(id) is none or stored.has(id) }
+  prove every id: Text { before.guaranteed_in(id, day) >= 0 }
+  each_reservation_has_one_pool(before, ids, day)
+  each_reservation_has_one_pool(after, ids, day)
+  at = ids.find_where(id => id == pool) else 0
+  sum_differs_at(ids, at, id => after.unused_in(id, day), id => before.unused_in(id, day))
+}
+
+proof fn file_added(before: State, after: State, id: Text, day: Int) {
+  require identical(after.reservations, before.reservations) and before.files.row(id) is none
+  require after.files.differs_only_at(before.files, id)
+    or before.files.differs_only_at(after.files, id)
+  claim after.load(day)
+    == before.load(day)
+      + if after.files.row(id) is some(file) {
+        max(kept_on(file, day) - before.unused_in(file.pool, day), 0)
+      } else {
+        0
+      }
+
+  if after.files.row(id) is some(file) {
+    prove after.guaranteed(day) == before.guaranteed(day) + kept_on(file, day)
+    prove every pool: Text {
+      after.guaranteed_in(pool, day)
+        == before.guaranteed_in(pool, day) + if pool == file.pool { kept_on(file, day) } else { 0 }
+    }
+
+    one_pool_differs(before, after, file.pool, day)
+  } else {
+    prove after.guaranteed(day) == before.guaranteed(day)
+    prove every pool: Text {
+      after.guaranteed_in(pool, day) == before.guaranteed_in(pool, day)
+    }
+  }
+}
+
+proof fn file_updated(before: State, after: State, id: Text, day: Int) {
+  require identical(after.reservations, before.reservations)
+    and after.files.differs_only_at(before.files, id)
+  require before.files.row(id) is some(was)
+    and after.files.row(id) is some(file)
+    and key_of(was) == key_of(file)
+    and was.size == file.size
+  claim after.load(day) == before.load(day)
+
+  prove after.guaranteed(day) == before.guaranteed(day)
+  prove every pool: Text {
+    after.guaranteed_in(pool, day) == before.guaranteed_in(pool, day)
+  }
+}
+
+proof fn reservation_added(before: State, after: State, id: Text, day: Int) {
+  require identical(after.files, before.files) and before.reservations.row(id) is none
+  require every other: Text {
+    other == id or identical(after.reservations.row(other), before.reservations.row(other))
+  }
+
+  claim after.load(day) == before.load(day) + after.unused_in(id, day)
+
+  prove before.guaranteed_in(id, day) >= 0
+
+  one_pool_differs(before, after, id, day)
 }
