@@ -11,7 +11,11 @@ pub fn is_own(file: File, member: Str, now: Moment) -> Bool {
 
 // Someone else's file gets 404, as if it didn't exist.
 pub fn own_file(state: State, member: Str, id: Str, now: Moment) -> File {
-  claim if succeeds { result.owner == member }
+  claim if succeeds {
+    result.owner == member and identical(state.files.row(id), some(result))
+  }
+
+  claim if state.files.row(id) is some(own) and own.owner == member and own.is_stored() { succeeds }
 
   file = error.found(state.files.get(id))
   if not is_own(file, member, now) { fail error.not_found() }

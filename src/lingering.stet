@@ -3,17 +3,10 @@
 part lingerers
 
 import error
-import json { Json }
 import time { Date }
-import server/http { Request, SignedIn }
-import server/verbs { Verbs }
-import ./access
 import ./queue { Lingerer, Place }
-import ./state { database, State }
+import ./state { State }
 import ./tally
-import ./views { FileView }
-
-pub fn add_routes(edit router: http.Router<Text>) { router.read("GET /next-to-go", next_to_go) }
 
 spec fn is_past_guarantee(state: State, id: Text, today: Date) -> Bool {
   state.files.row(id) is some(file) and file.guaranteed_through < today
@@ -156,32 +149,4 @@ pub fn make_room(
 
   // This takes a clock that was set back, and so revived guarantees whose room had been offered.
   fail error.conflict("Guaranteed files are using that room.", code: "room_in_use")
-}
-
-type Limit = Int where 1 <= it
-data HowMany is http.Query { limit: Limit = 100 }
-
-// `position` is among everyone's lingering files, and 1 goes first.
-data PlaceView { position: Int, headroom: Int, file: FileView }
-data NextToGo is Json { queue_length: Int, yours: List<PlaceView> }
-
-fn next_to_go(caller: SignedIn<Text>, request: Request, wanted: HowMany) -> NextToGo {
-  now = Clock.now()
-  database.read(request, state => {
-    places = removal_queue(state, time.date(now))
-    var yours = List<PlaceView>()
-    for ahead, Place { id, headroom } in places {
-      if yours.size == wanted.limit { break }
-      file = state.files.get(id) else panic("a queued file exists")
-      if access.is_own(file, caller.id, now) {
-        yours.push(PlaceView {
-          position: ahead + 1,
-          headroom,
-          file: FileView(state, id, file, now),
-        })
-      }
-    }
-
-    NextToGo { queue_length: places.size, yours }
-  })
 }

@@ -9,7 +9,6 @@ import server/http
 import server/members
 import server/saved_state
 import ./accounts
-import ./lingering
 import ./offers
 import ./owners
 import ./room
@@ -27,7 +26,6 @@ fn add_routes(edit router: http.Router<Text>) {
   offers.add_routes(edit router)
   transfers.add_routes(edit router)
   owners.add_routes(edit router)
-  lingering.add_routes(edit router)
   router.health("/healthz", () => true)
 }
 

@@ -137,7 +137,11 @@ pub State is saved_state.Stored {
 
     is_room_unchanged = capacity == before.capacity
       and reservations.all_changes(before.reservations, (_, _, _) => false)
-    tx.guard_rule("only an administrator manages room", is_room_unchanged or tx.role >= admin_role)
+    kept_room = tx.keeps_rule(
+      "only an administrator manages room",
+      is_room_unchanged or tx.role >= admin_role,
+    )
+    proved require kept_room
 
     // This is proved of every route and job, and the guard below also tests it at each change.
     if not tx.skips_proof {
