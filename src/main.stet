@@ -9,11 +9,19 @@ import server/http
 import server/members
 import server/saved_state
 import ./accounts
+import ./lingering
 import ./offers
 import ./owners
 import ./room
-import ./state { admin_role, database }
+import ./state { admin_role, database, State }
 import ./transfers
+
+// A file goes only when it's deleted, its offer lapses or its room is needed.
+claim never uses State.remove_file except [
+  owners.delete,
+  offers.withdraw_offer,
+  lingering.make_room,
+]
 
 // Capacity is the only limit on a member's bytes.
 const store_options = saved_state.Options {
