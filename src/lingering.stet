@@ -8,12 +8,10 @@ import ./queue { Lingerer, Place }
 import ./state { State }
 import ./tally
 
-spec fn is_past_guarantee(state: State, id: Text, today: Date) -> Bool {
-  state.files.row(id) is some(file) and file.guaranteed_through < today
-}
-
 spec fn is_lingering(state: State, id: Text, today: Date) -> Bool {
-  is_past_guarantee(state, id, today) and state.files.row(id)?.stage is not some(:offered(_))
+  state.files.row(id) is some(file)
+    and file.guaranteed_through < today
+    and file.stage is not :offered(_)
 }
 
 spec fn size_of(state: State, id: Text) -> Int { state.files.row(id)?.size else 0 }
@@ -79,12 +77,7 @@ fn front_of_queue(state: State, today: Date, length: Size) -> List<Place> {
     files.is_prefix_of(all) and (files == all or queue.idle(files).size >= length)
   }
 
-  first = queue.ranked(files)
-  prove if all_lingerers(state, today) returns all {
-    if queue.ranked(all) returns whole { first.first_items(length) == whole.first_items(length) }
-  }
-
-  queue.places(first.first_items(length), state.empty_bytes())
+  queue.places(queue.ranked(files).first_items(length), state.empty_bytes())
 }
 
 spec fn only_lingerers_went(before: State, after: State, today: Date) -> Bool {

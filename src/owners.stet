@@ -95,19 +95,6 @@ fn own_places(state: State, member: Text, now: Moment, limit: Limit) -> NextToGo
   places = lingering.removal_queue(state, time.date(now))
   var yours = List<PlaceView>()
   for ahead, Place { id, headroom } in places {
-    invariant every shown in yours {
-      shows_own(state, member, shown.file)
-        and 1 <= shown.position <= ahead
-        and places[shown.position - 1].id == shown.file.id
-        and places[shown.position - 1].headroom == shown.headroom
-    }
-
-    invariant every i in 0..ahead {
-      if is_own_upload(state, member, places[i].id) {
-        any shown in yours { shown.position == i + 1 }
-      }
-    }
-
     if yours.size == limit { break }
     file = state.files.get(id) else panic("a queued file exists")
     if access.is_own(file, member, now) {

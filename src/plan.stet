@@ -29,7 +29,7 @@ pub spec fn needed(pool: Pool, day: Int) -> Int {
 
 pub spec fn load(plan: Plan, day: Int) -> Int { plan.pools.sum(pool => needed(pool, day)) }
 
-pub spec fn fits(plan: Plan, day: Int) -> Bool { load(plan, day) <= plan.capacity }
+spec fn fits(plan: Plan, day: Int) -> Bool { load(plan, day) <= plan.capacity }
 
 fn Pool.guaranteed_on(self, day: Day) -> Int {
   claim result == promised(@guarantees, day)
@@ -171,7 +171,7 @@ pub fn Plan.offer(self, pool: Size, today: Day, wanted: Guarantee) -> Offer? {
   if unfit == today { none } else { Offer { last_day: unfit - 1, first_unfit_day: unfit } }
 }
 
-pub spec fn is_inside_reservation(pool: Pool, today: Int, wanted: Guarantee) -> Bool {
+spec fn is_inside_reservation(pool: Pool, today: Int, wanted: Guarantee) -> Bool {
   pool.reserved is some(room)
     and room.first_day <= today
     and wanted.last_day <= room.last_day

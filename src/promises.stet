@@ -88,7 +88,6 @@ fn State.empty_pools(self, today: Date) -> Map<Text, Pool> {
   pools[ordinary_pool] = Pool { id: ordinary_pool }
   current = @current_reservations(today)
   for done, (id, Reservation { bytes, first_day, last_day, .. }) in current {
-    invariant every key, pool in pools { pool.id == key and pool.guarantees.is_empty() }
     invariant every key: Text, day: Int {
       set_aside(pools.get(key)?.reserved, day)
         == if any (found, _) in current[..done] { found == key } {
@@ -110,6 +109,7 @@ fn State.empty_pools(self, today: Date) -> Map<Text, Pool> {
   pools
 }
 
+// These two step through the keys of the index of guarantees, and skip none.
 fn State.first_key_from(self, today: Date) -> (Int, Text)? {
   claim every id: Text {
     if @files.row(id) is some(file) and key_of(file).0 >= today.day_number() {
@@ -131,6 +131,18 @@ fn State.key_after(self, key: (Int, Text)) -> (Int, Text)? {
 
   files = @files.all_by(it => it.guarantee).after(key).limit(1).values()
   if files.is_empty() { none } else { (files[0].guaranteed_through.day_number(), files[0].pool) }
+}
+
+// Whether the plan has just what the stored rows promise for that day.
+pub spec fn is_true_on(state: State, plan: Plan, day: Int) -> Bool {
+  load(plan, day) == state.load(day)
+    and plan.pools.sum(pool => promised(pool.guarantees, day)) == state.guaranteed(day)
+    and every pool in plan.pools { matches_rows(state, pool, day) }
+}
+
+spec fn matches_rows(state: State, pool: Pool, day: Int) -> Bool {
+  promised(pool.guarantees, day) == state.guaranteed_in(pool.id, day)
+    and set_aside(pool.reserved, day) == state.reserved_for(pool.id, day)
 }
 
 // All that's promised for today or later. It says nothing true of earlier days.
@@ -186,17 +198,6 @@ pub fn State.plan(self, today: Date) -> Plan {
   }
 
   plan
-}
-
-pub spec fn is_true_on(state: State, plan: Plan, day: Int) -> Bool {
-  load(plan, day) == state.load(day)
-    and plan.pools.sum(pool => promised(pool.guarantees, day)) == state.guaranteed(day)
-    and every pool in plan.pools { matches_rows(state, pool, day) }
-}
-
-spec fn matches_rows(state: State, pool: Pool, day: Int) -> Bool {
-  promised(pool.guarantees, day) == state.guaranteed_in(pool.id, day)
-    and set_aside(pool.reserved, day) == state.reserved_for(pool.id, day)
 }
 
 pub data Lifetime { guaranteed_through: Date, first_unfit_day: Date? }

@@ -6,7 +6,7 @@ pub data Lingerer { id: Text, size: ByteCount, recent_downloads: Size }
 // The file goes once more than `headroom` bytes arrive, so a negative one means now.
 pub data Place { id: Text, headroom: Int }
 
-pub spec fn is_no_more_wanted_per_byte(a: Lingerer, b: Lingerer) -> Bool {
+spec fn is_no_more_wanted_per_byte(a: Lingerer, b: Lingerer) -> Bool {
   a.recent_downloads * b.size <= b.recent_downloads * a.size
 }
 

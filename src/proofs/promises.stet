@@ -29,30 +29,12 @@ proof fn one_hop(state: State, key: (Int, Text), following: (Int, Text)?, pool: 
       + if pool == key.1 and day <= key.0 { sizes_with_key(state, key) } else { 0 }
 }
 
-proof fn one_match(ids: [Text], wanted: Text, amount: Int) {
-  require ids.all_distinct(id => id)
-  claim ids.sum(id => if id == wanted { amount } else { 0 })
-    == if ids.has(wanted) { amount } else { 0 }
-}
-
 // Two lists of ids give the same sum if each has every id that adds anything.
 proof fn same_ids_count(a: [Text], b: [Text], amount: fn(Text) -> Int) {
   require a.all_distinct(id => id), b.all_distinct(id => id)
   require every id in a { amount(id) == 0 or b.has(id) }
   require every id in b { amount(id) == 0 or a.has(id) }
   claim a.sum(amount) == b.sum(amount)
-
-  prove every x in a {
-    amount(x) == b.sum(y => if x == y { amount(x) } else { 0 })
-  } by {
-    one_match(b, x, amount(x))
-  }
-
-  prove every y in b {
-    amount(y) == a.sum(x => if x == y { amount(x) } else { 0 })
-  } by {
-    one_match(a, y, amount(y))
-  }
 
   sum_by_rows_or_columns(a, b, (x, y) => if x == y { amount(x) } else { 0 }, amount, amount)
 }
@@ -64,11 +46,6 @@ proof fn each_file_has_one_pool(state: State, ids: [Text], day: Int) {
 
   rows = state.files.entries()
   prove every (_, file) in rows { kept_on(file, day) <= state.guaranteed_in(file.pool, day) }
-  prove every (_, file) in rows {
-    kept_on(file, day) == ids.sum(id => if file.pool == id { kept_on(file, day) } else { 0 })
-  } by {
-    one_match(ids, file.pool, kept_on(file, day))
-  }
 
   sum_by_rows_or_columns(
     ids,
@@ -86,9 +63,6 @@ proof fn each_reservation_has_one_pool(state: State, ids: [Text], day: Int) {
     == state.reservations.entries().sum(((id, _)) => state.unused_in(id, day))
 
   stored = state.reservations.entries().map(((id, _)) => id)
-  prove stored.all_distinct(id => id)
-  prove every id: Text { state.guaranteed_in(id, day) >= 0 }
-  prove every id: Text { state.reservations.row(id) is none or stored.has(id) }
   same_ids_count(ids, stored, id => state.unused_in(id, day))
 }
 
@@ -130,10 +104,6 @@ proof fn one_pool_differs(before: State, after: State, pool: Text, day: Int) {
 
   stored = before.reservations.entries().map(((id, _)) => id)
   ids = if stored.has(pool) { stored } else { stored + [pool] }
-  prove stored.all_distinct(id => id)
-  prove ids.all_distinct(id => id)
-  prove every id: Text { before.reservations.row(id) is none or stored.has(id) }
-  prove every id: Text { before.guaranteed_in(id, day) >= 0 }
   each_reservation_has_one_pool(before, ids, day)
   each_reservation_has_one_pool(after, ids, day)
   at = ids.find_where(id => id == pool) else 0
@@ -160,11 +130,6 @@ proof fn file_added(before: State, after: State, id: Text, day: Int) {
     }
 
     one_pool_differs(before, after, file.pool, day)
-  } else {
-    prove after.guaranteed(day) == before.guaranteed(day)
-    prove every pool: Text {
-      after.guaranteed_in(pool, day) == before.guaranteed_in(pool, day)
-    }
   }
 }
 
@@ -190,8 +155,6 @@ proof fn reservation_added(before: State, after: State, id: Text, day: Int) {
   }
 
   claim after.load(day) == before.load(day) + after.unused_in(id, day)
-
-  prove before.guaranteed_in(id, day) >= 0
 
   one_pool_differs(before, after, id, day)
 }
