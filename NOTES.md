@@ -7,6 +7,8 @@
   account, and a download needs both an account and the file's id. There are no public links.
 - **What's a recent download?** One that was counted today or in the six days before. The owner's
   count too, so an owner can keep a file lingering by downloading it.
+- **What may members learn of each other's files?** The forecast, offers and the queue let them work
+  out a file's size, its last day and its rank, but not its id, name, contents or owner.
 - **Whose day is it?** UTC's. A guarantee lasts to the end of its last day.
 
 ## Rules that must always hold

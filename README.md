@@ -63,26 +63,55 @@ NOTES.md has the finer rules.
 
 ## What's proved, and what's only tested
 
-Proved, taking the store's word for how its tables work:
-- No route or job removes or changes an uploaded file's record before its guaranteed day has ended
-  by the machine's clock, unless its owner deletes it.
-- Given the guarantees and reservations, an offer fits on each of its days, and is the longest that
-  does, up to what was asked for. A shorter one names the first day that wouldn't fit, and a file
-  is refused only if today doesn't fit. Gathering them from the store is only tested.
-- A file that stays within a reservation's unused room and its days gets its whole lifetime, as
-  long as those days were within capacity before.
-- The ranking puts fewer recent downloads per byte first, and a file's headroom is the empty room
-  plus the files ahead of it. Counting downloads, finding every lingering file and removing them in
-  that order are only tested.
+The proofs take the store's word for how its tables work, and go by the machine's clock. Those about
+capacity also suppose that the totals in the store's indexes are right, which is only tested. They
+stop at the record that a reply is made from: signing in, reading a request, a handler's passing on
+the caller and the time, and sending the reply are only tested.
 
-Checked on every change, which is refused otherwise: that it takes no day's guarantees and
-reservations over capacity, that the files on disk fit, and that only an administrator manages room.
+**Proved of every route and job,** and also checked at each change:
+- None removes or changes an uploaded file's record before its guaranteed day has ended, except that
+  its owner may remove it.
+- None takes a day's guarantees and reservations over capacity, from today on. A clock that's set
+  back can, by reviving guarantees.
+- Only an administrator changes the capacity or the reservations.
 
-Only tested: who can see and download what, the deadlines on offers, and that files and offers
-survive crashes, disk faults and simultaneous callers. Generated weeks of use are compared with a
-plain model, and test/huge_file.sh passes 2 GiB through the built server.
+**Proved of offers,** against all the stored files and reservations:
+- An offer fits on each of its days, and is the longest that does, up to what was asked for. A
+  shorter one names the first day that wouldn't fit, and a file gets `no_room` only if today doesn't
+  fit. The guarantee that's saved is the one in the reply.
+- A file that stays within a reservation's unused room and its days gets its whole lifetime, as long
+  as those days were within capacity before.
+
+**Proved of lingering files:**
+- The queue has every lingering file and no other, with fewer recent downloads per byte first. A
+  file's headroom is the empty room plus the files ahead of it.
+- Making room removes just the files whose headroom in that queue is less than the bytes to come, up
+  to 1,000 in one change. That's an offer's size as its upload begins, or 0 when the capacity
+  changes. No guaranteed file goes that way, not even the uploader's own.
+- `GET /next-to-go` shows your files at their places in the same queue, and leaves none out, up to
+  its `limit`.
+- A download that's counted is recent on that day and the six after.
+
+The amount of empty room, the order of ties, that no file is queued twice, and that the removals
+free enough room are only tested. So are which downloads count, and saving their counts.
+
+**Proved of privacy:** `GET /files` and `GET /next-to-go` list only your own files, and the lookup
+behind showing, uploading and deleting one finds only your own. That nothing else in a reply gives
+away a file's id, name, contents or owner is only tested, mostly by playing a scene with two
+different secrets and comparing what others are sent.
+
+**Checked at each change,** which is refused otherwise: that the files on disk fit, and that no
+member has over 10,000 files and offers.
+
+**Only tested,** besides those: the forecast, the deadlines on offers, who can download what, and
+that files' bytes and offers survive crashes, disk faults and simultaneous callers. Generated weeks
+with two members, failed uploads and restarts are compared with a plain model. Three overlapping
+uploads are tried in every order of their changes, and test/huge_file.sh passes 2 GiB through the
+built server.
 
 ## The code
 
-In src/, plan.stet projects disk use, queue.stet ranks lingering files, and state.stet has the
-stored data and its rules. The routes are in accounts, room, offers, transfers, owners and lingering.
+In src/, plan.stet projects disk use and queue.stet ranks lingering files, both on plain values.
+state.stet has the stored data and its rules, promises.stet makes the plan from it, and
+lingering.stet and lingerers.stet make the queue from it and remove files. The routes are in
+accounts, room, offers, transfers and owners.
