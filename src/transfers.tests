@@ -61,6 +61,32 @@ test "a later upload takes over from one that has stalled" {
   })
 }
 
+test "an upload that's refused for its headers removes no file, and stops no other upload" {
+  (header, value, status) =
+    each(("content-encoding", "gzip", 415), ("idempotency-key", "used", 409))
+
+  with_server(() => {
+    ann = new_member("ann")
+    old_id = store(ann, size: 100, days: 1)
+    move_clock(48h)
+
+    id = ask(ann.with_header("idempotency-key", "used"), size: 3, days: 1).text_at("id")
+    mistaken = ann.with_header(header, value)
+    expect send(mistaken, id, "abc").status() == status
+    expect ann.get("/files/{old_id}").status() == 200
+
+    (first, second) = tasks.all(
+      () => send(ann.with_slow_body(9s), id, "abc"),
+      () => {
+        wait(1s)
+        send(mistaken, id, "xyz")
+      },
+    )
+
+    expect (first.status(), second.status()) == (200, status)
+  })
+}
+
 test "an upload that has begun has a day to finish" {
   with_server(() => {
     ann = new_member("ann")
