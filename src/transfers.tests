@@ -87,6 +87,51 @@ test "an upload that's refused for its headers removes no file, and stops no oth
   })
 }
 
+const upload_headers: List<Text> = [
+  "content-digest", "content-encoding", "content-range", "content-type", "idempotency-key",
+  "if-match", "range", "tus-resumable", "upload-complete", "upload-draft-interop-version",
+  "upload-incomplete", "upload-length", "upload-offset",
+]
+
+const upload_header_values: List<Text> = [
+  "",
+  "used",
+  "two words",
+  "0",
+  "1",
+  "?0",
+  "?1",
+  "gzip",
+  "identity",
+  "IDENTITY",
+  "identity, gzip",
+  "bytes 0-0/1",
+  "text/csv",
+  "multipart/mixed",
+  "Multipart/Form-Data; boundary=x",
+]
+
+// The body is always right, so only the headers can be at fault.
+test "whatever its headers, an upload either is stored or changes no file" {
+  set_time_limit(120s)
+  header = each(upload_headers)
+  with_server(() => {
+    boss = log_in("boss")
+    _ = resize(boss, upload_header_values.size)
+    for _ in upload_header_values { _ = store(boss, size: 1, days: 1) }
+    move_clock(48h)
+    _ = resize(boss.with_header("idempotency-key", "used"), upload_header_values.size)
+
+    for value in upload_header_values {
+      id = ask(boss, size: 1, days: 1).text_at("id")
+      before = scenarios.stored_rows("files")
+      status = send(boss.with_header(header, value), id, "x").status()
+      is_unchanged = scenarios.stored_rows("files") == before
+      expect (value, status, is_unchanged) == (value, status, status != 200)
+    }
+  })
+}
+
 test "an upload that has begun has a day to finish" {
   with_server(() => {
     ann = new_member("ann")
