@@ -24,8 +24,10 @@ pub fn add_routes(edit router: http.Router<Text>) {
   router.write_stream("GET /files/:id/content", download)
 }
 
-fn wrong_size() -> error.Error {
-  error.bad_request("The body isn't the size that the offer was for.", code: "wrong_size")
+fn check_size(file: File, size: Int?) {
+  if size is some(bytes) and bytes != file.size {
+    fail error.bad_request("The body isn't the size that the offer was for.", code: "wrong_size")
+  }
 }
 
 fn abandoned() -> error.Error {
@@ -41,7 +43,14 @@ fn upload(
   request: Request,
   body: BodySize,
 ) {
-  begun = begin_upload(caller, id, body.content_length)
+  // Beginning removes files and takes over from an earlier attempt. So what `attachments.receive`
+  // would refuse for its headers has to be refused first.
+  file = access.own_file(database.state(), caller.id, id, Clock.now())
+  check_size(file, body.content_length)
+  if answer_if_repeat(caller, edit out, request, file.size) { return }
+  check_body_is_whole_file(request)
+
+  begun = begin_upload(caller, id)
 
   // Room is held for one copy of the file, so bytes that nobody wants any more mustn't keep coming.
   out.abort_unless(
@@ -53,9 +62,48 @@ fn upload(
   }
 }
 
-fn begin_upload(caller: SignedIn<Text>, id: Str, declared_size: Int?) -> File {
+// Fails if the request's idempotency key is malformed, or was used for another request.
+// `attachments.receive` looks at the key before it asks for the owner, so this stops it there.
+fn answer_if_repeat(
+  caller: SignedIn<Text>,
+  edit out: http.Stream,
+  request: Request,
+  size: Int,
+) -> Bool {
+  attachments.receive(
+    request,
+    rules.caller(caller),
+    database.upload_folder(),
+    size,
+    edit out,
+    database,
+    (_, _) => fail error.conflict(code: "not_a_repeat"),
+    (_, _, _) => panic("an upload with no owner isn't stored"),
+  ) catch e {
+    if e.client_code() == "not_a_repeat" { return false }
+    fail e
+  }
+
+  true
+}
+
+// The library has no way to make these checks without going on to read the body.
+fn check_body_is_whole_file(request: Request) {
+  encodings = (request.header("content-encoding") else "").lower_ascii()
+  is_encoded = encodings.split(',').any(each => each.trim() is not "" | "identity")
+  if is_encoded or (request.media_type() else "").starts_with("multipart/form-data") {
+    fail error.new(415, "Send the unencoded file as the whole body.", code: "bad_type")
+  }
+
+  is_partial = request.header("content-range") is not none
+    or (request.header("upload-complete") else "?1") != "?1"
+    or (request.header("upload-incomplete") else "?0") != "?0"
+  if is_partial { fail error.bad_request("Partial uploads aren't supported.") }
+}
+
+fn begin_upload(caller: SignedIn<Text>, id: Str) -> File {
   loop {
-    begun = database.change(caller, (state, tx) => try_to_begin(edit state, tx, id, declared_size))
+    begun = database.change(caller, (state, tx) => try_to_begin(edit state, tx, id))
     if begun is some(file) { return file }
   }
 }
@@ -65,7 +113,6 @@ fn try_to_begin(
   edit state: State,
   tx: Tx,
   id: Str,
-  declared_size: Int?,
   max_removals: Size = lingering.max_removals_per_change,
 ) -> File? {
   claim state.promises_no_more(old state)
@@ -89,7 +136,6 @@ fn try_to_begin(
   }
 
   var file = access.own_file(state, tx.user_id, id, tx.now)
-  if declared_size is some(size) and size != file.size { fail wrong_size() }
 
   // `receive` refuses this, unless it's a repeat under the same idempotency key.
   if file.is_stored() { return file }
@@ -119,7 +165,7 @@ fn receive(caller: SignedIn<Text>, edit out: http.Stream, request: Request, id: 
 
 fn finish(edit state: State, tx: Tx, id: Str, begun: File, contents: attachments.File) -> FileView {
   var file = awaited_file(state, tx, id, begun)
-  if contents.blob.size != file.size { fail wrong_size() }
+  check_size(file, contents.blob.size)
   file.stage = :stored(contents)
   state.update_file(id, file)
   FileView(state, id, file, tx.now)

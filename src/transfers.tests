@@ -287,7 +287,7 @@ fn Upload.next_progress(self, edit state: State, tx: Tx) -> Progress {
     return :saved
   }
 
-  :sending(try_to_begin(edit state, tx, @id, @body.size, max_removals: 2) else return :waiting)
+  :sending(try_to_begin(edit state, tx, @id, max_removals: 2) else return :waiting)
 }
 
 // Calls `check` at the end of each order, and returns how many there were.
