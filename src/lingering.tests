@@ -130,6 +130,21 @@ test "an upload that races the deletion of its offer leaves nothing behind" {
   })
 }
 
+test "an upload isn't refused because the files that made way for it are still being freed" {
+  with_server(() => {
+    boss = log_in("boss")
+    _ = resize(boss, 4_000_000)
+    ann = new_member("ann")
+    for _ in 0..20 { _ = store(ann, size: 200_000, days: 1) }
+    move_clock(48h)
+
+    // The capacity is well below what the disk holds.
+    scenarios.main_host().edit_disk(disk => { disk.free_bytes = 2_000_000 })
+    id = ask(boss, size: 4_000_000, days: 1).text_at("id")
+    expect send(boss, id, "x".repeat(4_000_000)).status() == 200
+  })
+}
+
 test "a guarantee that a corrected clock revives is honored" {
   with_server(() => {
     (ann, bo) = (new_member("ann"), new_member("bo"))
