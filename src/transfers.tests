@@ -2,7 +2,7 @@ import json
 import tasks
 import time { Date }
 import server/saved_state
-import server/scenarios { anonymous, move_clock, wait }
+import server/scenarios { anonymous, move_clock, TestClient, wait }
 import ./file { ordinary_pool, Stage }
 import ./scenes { ask, log_in, new_member, raw_head, resize, send, store, with_server }
 
@@ -235,6 +235,74 @@ test "a file can be downloaded while the disk is full" {
     id = store(ann, size: 5, days: 3)
     scenarios.set_disk_fault(:full)
     expect ann.get("/files/{id}/content").body == "xxxxx"
+  })
+}
+
+// A file of this size fills the capacity, and the disk has room for one and a half.
+const large_size = 4_000_000
+
+fn set_free_bytes(bytes: Int) {
+  scenarios.main_host().edit_disk(disk => { disk.free_bytes = bytes })
+}
+
+fn with_small_disk(scene: fn(TestClient, Text)) {
+  with_server(() => {
+    ann = new_member("ann")
+    _ = resize(log_in("boss"), large_size)
+    set_free_bytes(large_size * 3 / 2)
+    scene(ann, ask(ann, large_size, days: 1).text_at("id"))
+  })
+}
+
+// Returns the reply's status line. A chunked body doesn't declare its size.
+fn send_large(member: TestClient, id: Str, is_chunked: Bool) -> Text {
+  var head = raw_head(member, "PUT /files/{id}/content", large_size), body = "n".repeat(large_size)
+  if is_chunked {
+    head = head.replace("content-length: {large_size}", "transfer-encoding: chunked")
+    body = "{large_size.hex(1)}\r\n{body}\r\n0\r\n\r\n"
+  }
+
+  reply = scenarios.write_bytes_until("large", head + body, 60s, got => got.bytes().contains("}"))
+  scenarios.close("large")
+  reply.bytes().cut('\r').0.utf8_lossy()
+}
+
+// The ways in which bytes stop counting against the capacity before they've left the disk.
+type Leftover = lingering_file | deleted_file | earlier_attempt | declined_attempt
+
+test "an offered upload fits on a disk that holds the capacity, whatever has just made way" {
+  set_time_limit(120s)
+  (leftover, is_chunked) = (each(Leftover.all), each(false, true))
+  with_small_disk((ann, first) => {
+    if leftover is :lingering_file | :deleted_file {
+      expect send(ann, first, "x".repeat(large_size)).status() == 200
+    } else {
+      head = raw_head(ann, "PUT /files/{first}/content", large_size)
+      _ = scenarios.write("stalled", head + "x".repeat(large_size - 1), 1s)
+    }
+
+    match leftover {
+      :lingering_file => move_clock(48h)
+      :deleted_file | :declined_attempt => expect ann.delete("/files/{first}").status() == 204
+      :earlier_attempt => {}
+    }
+
+    id = if leftover == :earlier_attempt { first } else { ask(ann, large_size, 1).text_at("id") }
+    expect send_large(ann, id, is_chunked) == "HTTP/1.1 200 OK"
+    expect ann.get("/files/{id}/content").body == "n".repeat(large_size)
+  })
+}
+
+test "an upload that the disk really has no room for gets 507, and can be sent again" {
+  set_time_limit(120s)
+
+  // The store needs some free space too.
+  (free_bytes, is_chunked) = (each(large_size / 2, large_size), each(false, true))
+  with_small_disk((ann, id) => {
+    set_free_bytes(free_bytes)
+    expect send_large(ann, id, is_chunked) == "HTTP/1.1 507 Insufficient Storage"
+    set_free_bytes(large_size * 3 / 2)
+    expect send_large(ann, id, is_chunked) == "HTTP/1.1 200 OK"
   })
 }
 
