@@ -33,10 +33,12 @@
   another member's file.
 - Lingering files may sit in room that's reserved or offered. They go when an upload that needs the
   room begins, even if it then fails, or when the capacity is lowered.
-- An upload that's refused for its headers hasn't begun, so it removes no file and takes over from
-  no other attempt. The body has to be the whole file, and not a form, a part or an encoding of it.
 - They go strictly in the queue's order, even where a later, larger file would have been enough.
   Among ties, the guarantee that ended first goes first.
+- An upload that the disk itself has no room for waits up to 30 s for removed bytes to be freed,
+  and then gets 507 `full`. It can be sent again.
+- An upload that's refused for its headers hasn't begun, so it removes no file and takes over from
+  no other attempt. The body has to be the whole file, and not a form, a part or an encoding of it.
 - A capacity that would remove over 1,000 files at once gets 409 `too_steep`. Lower it in steps.
 - A download that has begun finishes even if its file is removed.
 - A download counts only if it's answered 200. One with `If-Range` is taken to be resumed, and isn't

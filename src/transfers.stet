@@ -3,6 +3,7 @@ import error
 import logging
 import tasks
 import time
+import unix { FileInfo }
 import server/attachments
 import server/http { Request, SignedIn }
 import server/rules
@@ -56,7 +57,7 @@ fn upload(
   out.abort_unless(
     5s,
     () => database.state().files.get(id)?.upload_attempts == begun.upload_attempts,
-    stream => receive(caller, edit stream, request, id, begun),
+    stream => receive_once_freed(caller, edit stream, request, id, begun),
   ) catch e {
     fail if e.log_tag() == "lapsed" { abandoned() } else { e }
   }
@@ -148,6 +149,48 @@ fn try_to_begin(
   file.begin_upload(tx.now)
   state.update_file(id, file)
   file
+}
+
+// Removed files and abandoned attempts stop counting at once, and take a while to leave the disk.
+const time_to_free_room = 30s
+
+// Waits for that before it lets a full disk refuse the upload.
+fn receive_once_freed(
+  caller: SignedIn<Text>,
+  edit out: http.Stream,
+  request: Request,
+  id: Str,
+  begun: File,
+) {
+  give_up_at = Clock.monotonic() + time_to_free_room
+
+  // `receive` would start reading a chunked body whatever its size, and it can't be read twice.
+  while not begun.is_stored() and disk_lacks(begun.size) and pause_before(give_up_at) {}
+
+  // It also keeps back some room for the store, and only it knows how much.
+  loop {
+    return receive(caller, edit out, request, id, begun) catch e {
+      if e.status == 507 and is_body_unread(out) and pause_before(give_up_at) { continue }
+      fail e
+    }
+  }
+}
+
+// Returns false if it's time to give up, or the request was canceled.
+fn pause_before(give_up_at: MonotonicTime) -> Bool {
+  Clock.monotonic() < give_up_at and tasks.sleep(200ms) is :woke
+}
+
+// If the disk can't say, that's left to `receive`.
+fn disk_lacks(bytes: Int) -> Bool {
+  FileInfo.disk_space("{database.upload_folder().path}/blobs") is :ok(space)
+    and space.total > 0
+    and space.available < bytes
+}
+
+fn is_body_unread(out: http.Stream) -> Bool {
+  out.require_unread_body() catch _ { return false }
+  true
 }
 
 fn receive(caller: SignedIn<Text>, edit out: http.Stream, request: Request, id: Str, begun: File) {

@@ -293,6 +293,14 @@ test "an offered upload fits on a disk that holds the capacity, whatever has jus
   })
 }
 
+test "an upload also waits if what's left on the disk only crowds the store" {
+  with_small_disk((ann, id) => {
+    head = raw_head(ann, "PUT /files/{id}/content", large_size)
+    _ = scenarios.write("stalled", head + "x".repeat(1_500_000), 1s)
+    expect send_large(ann, id, is_chunked: false) == "HTTP/1.1 200 OK"
+  })
+}
+
 test "an upload that the disk really has no room for gets 507, and can be sent again" {
   set_time_limit(120s)
 
