@@ -229,6 +229,24 @@ test "a download counts while it's still being sent" {
   })
 }
 
+test "a download with a precondition counts even if it's broken off and then resumed" {
+  with_server(() => {
+    ann = new_member("ann")
+    _ = resize(log_in("boss"), 1_000_000)
+    id = store(ann, size: 1_000_000, days: 3)
+    path = "/files/{id}/content"
+    tag = ann.with_header("if-none-match", "*").get(path).header("etag")
+
+    _ = scenarios.write("broken", raw_head(ann.with_header("if-match", tag), "GET {path}", 0), 0s)
+    wait(1s)
+    scenarios.close("broken")
+    expect ann.with_header("if-range", tag).with_header("range", "bytes=9-").get(path).status()
+      == 206
+    wait(1s)
+    expect ann.get("/files/{id}").int_at("recent_downloads") == 1
+  })
+}
+
 test "a file can be downloaded while the disk is full" {
   with_server(() => {
     ann = new_member("ann")
