@@ -216,6 +216,37 @@ test "a download counts only if the file is sent, and it isn't being resumed" {
   })
 }
 
+test "whatever its headers and however it ends, a download counts just if it's answered 200" {
+  set_time_limit(120s)
+  with_server(() => {
+    ann = new_member("ann")
+    _ = resize(log_in("boss"), 1_000_000)
+    id = store(ann, size: 1_000_000, days: 3)
+    path = "/files/{id}/content"
+    tag = ann.get(path).header("etag")
+
+    var clients: List<TestClient> = [ann, ann.with_header("range", "bytes=9-")]
+    for name in ["if-match", "if-none-match", "if-range"] {
+      clients += clients.flat_map(client => {
+        [client.with_header(name, tag), client.with_header(name, `"other"`)]
+      })
+    }
+
+    var count = 1
+    for client in clients {
+      // Each downloads twice, and hangs up on the second.
+      if client.get(path).status() == 200 { count += 2 }
+      _ = scenarios.write("broken", raw_head(client, "GET {path}", size: 0), 0s)
+      wait(1s)
+      scenarios.close("broken")
+
+      wait(1s)  // A count may be saved after the reply.
+      shown = ann.get("/files/{id}").int_at("recent_downloads")
+      expect (client.headers, shown) == (client.headers, count)
+    }
+  })
+}
+
 test "a download counts while it's still being sent" {
   with_server(() => {
     ann = new_member("ann")
