@@ -41,9 +41,9 @@
   no other attempt. The body has to be the whole file, and not a form, a part or an encoding of it.
 - A capacity that would remove over 1,000 files at once gets 409 `too_steep`. Lower it in steps.
 - A download that has begun finishes even if its file is removed.
-- A download counts only if it's answered 200. One with `If-Range` is taken to be resumed, and isn't
-  counted. One with `If-Match` or `If-None-Match` counts when it ends, and any other as it begins.
-  If a count can't be saved, the download still goes ahead.
+- A download counts if it's answered 200, even if it's then broken off. Resuming it adds nothing.
+  One with `If-Match`, `If-None-Match` or `If-Range` counts when it ends. Any other counts as it
+  begins, even if the file then can't be read. If a count can't be saved, the download goes ahead.
 - A clock that's set back revives guarantees, and they're honored. Their days may then be over
   capacity, so an upload that was already offered can get 409 `room_in_use`.
 - A file has 1 byte to 1 PiB, a name of up to 255 bytes, and a requested lifetime of 1 to 3,650

@@ -225,18 +225,19 @@ fn awaited_file(state: State, tx: Tx, id: Str, begun: File) -> File {
   file
 }
 
-fn has_precondition(request: Request) -> Bool {
-  request.header("if-match") is not none or request.header("if-none-match") is not none
+fn is_conditional(request: Request) -> Bool {
+  request.header("if-match") is not none
+    or request.header("if-none-match") is not none
+    or request.header("if-range") is not none
 }
 
 fn download(caller: SignedIn<Text>, edit out: http.Stream, id: Str, request: Request) {
   (name, contents) = access.shared_file(database.state(), id)
-  is_resuming = request.header("if-range") is not none
 
-  // A long download should protect its file from the start. But one with a precondition may be sent
-  // none of the file, and only `attachments.send` can tell, so that one is counted afterward.
-  is_conditional = has_precondition(request)
-  if not is_resuming and not is_conditional { count_download(caller, id) }
+  // A long download should protect its file from the start. But a conditional one may be sent none
+  // of the file or only the rest, and only `attachments.send` can tell, so it's counted afterward.
+  counts_afterward = is_conditional(request)
+  if not counts_afterward { count_download(caller, id) }
   attachments.send(
     request,
     database.upload_folder(),
@@ -244,9 +245,16 @@ fn download(caller: SignedIn<Text>, edit out: http.Stream, id: Str, request: Req
     "application/octet-stream",
     name,
     edit out,
-  )
+  ) catch e {
+    if counts_afterward { count_if_answered_200(caller, id, out) }
+    fail e
+  }
 
-  if not is_resuming and is_conditional and out.status() == 200 {
+  if counts_afterward { count_if_answered_200(caller, id, out) }
+}
+
+fn count_if_answered_200(caller: SignedIn<Text>, id: Str, out: http.Stream) {
+  if out.status() == 200 {
     tasks.uncanceled(5s, () => count_download(caller, id))  // The client may have hung up by now.
   }
 }

@@ -200,7 +200,7 @@ test "a download counts only if the file is sent, and it isn't being resumed" {
       ([("range", "bytes=9-")], 200, 1),
       ([("range", "bytes=3-"), ("if-range", tag)], 206, 0),
       ([("range", "bytes=9-"), ("if-range", tag)], 416, 0),
-      ([("range", "bytes=3-"), ("if-range", `"other"`)], 200, 0),
+      ([("range", "bytes=3-"), ("if-range", `"other"`)], 200, 1),
     ]
 
     var count = 1
