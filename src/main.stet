@@ -23,6 +23,9 @@ claim never uses State.remove_file except [
   lingering.make_room,
 ]
 
+// Room is needed only for an upload or a lower capacity.
+claim never uses lingering.make_room except [transfers.try_to_begin, room.try_capacity]
+
 // Capacity is the only limit on a member's bytes.
 const store_options = saved_state.Options {
   files: attachments.Options { max_bytes_per_owner: system.no_limit },

@@ -57,6 +57,21 @@ fn try_capacity(edit state: State, today: Date, bytes: ByteCount) -> Date? {
     }
   }
 
+  // And if the capacity is set, all of those do go.
+  claim if succeeds and result is none {
+    if lingering.removal_queue(State { ..old state, capacity: bytes }, today) returns shown {
+      every id: Text {
+        lingering.went_as_shown(
+          old state,
+          state,
+          id,
+          shown.first_items(lingering.max_removals_per_change),
+          0,
+        )
+      }
+    }
+  }
+
   if bytes < state.capacity {
     var trial = copy state
     trial.capacity = bytes

@@ -136,6 +136,22 @@ fn try_to_begin(
     }
   }
 
+  // And all of those do go.
+  claim if succeeds and (old state).files.row(id) is some(offer) and offer.stage is :offered(_) {
+    if lingering.removal_queue(old state, time.date(tx.now)) returns shown {
+      every other: Text {
+        other == id
+          or lingering.went_as_shown(
+            old state,
+            state,
+            other,
+            shown.first_items(max_removals),
+            offer.size,
+          )
+      }
+    }
+  }
+
   var file = access.own_file(state, tx.user_id, id, tx.now)
 
   // `receive` refuses this, unless it's a repeat under the same idempotency key.
