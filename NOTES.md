@@ -1,6 +1,19 @@
 # Notes
 
 ## Open questions
+- **Which gives way, a download or an upload?** A download that has begun finishes even if its file
+  is removed, and its bytes stay on the disk meanwhile, outside the capacity. If the disk has less
+  to spare than that, an offered upload gets 507 until the download ends, and a member can drag one
+  out. The alternative is to break off the download.
+- **Should lingering files go before any bytes arrive?** They go as an upload begins. So a member
+  can remove them all by beginning a large upload and sending nothing. The alternative is to remove
+  them as the bytes come, which would let an upload fail halfway for lack of room.
+- **Should one member's share be limited?** One may take all the free room for ten years, and nobody
+  can take it back, even after removing the member. SPEC.md lets only an owner end a guarantee.
+- **Should lingering files count toward a member's 10,000?** They do, and go only when their bytes
+  are needed. So a member with that many small ones is refused until they delete some.
+- **Should a plain `Range` resume a download?** It needs `If-Range` too. So `curl -C -` fails, and
+  each try counts as a download.
 - **Who may use a reservation?** SPEC.md doesn't say how a flood gets its room. Here any member may
   name a reservation while it's open, and an upload that names none is kept out of it.
 - **Who may upload and download?** Sales exports seem confidential, so the administrator makes each
@@ -25,8 +38,8 @@
 - If only today fits, the offer is for the rest of today.
 - An offer isn't a file yet. It lapses at its `upload_by`, which is never after its guarantee ends.
 - A failed upload can be sent again, from the start and by the same deadline. A later attempt takes
-  over from an earlier one, which gets 409 `abandoned`. An uploaded file can't be replaced, and its
-  guarantee can't be extended.
+  over from an earlier one, which gets 409 `abandoned` within 5 s. An uploaded file can't be
+  replaced, and its guarantee can't be extended.
 - A file that names a reservation counts inside it, and uses free room for any bytes or days beyond
   it. The reservation gets the room back when the file is deleted or its guarantee ends.
 - Canceling a reservation or removing a member ends no guarantee. An administrator can't delete
@@ -40,7 +53,7 @@
 - An upload that's refused for its headers hasn't begun, so it removes no file and takes over from
   no other attempt. The body has to be the whole file, and not a form, a part or an encoding of it.
 - A capacity that would remove over 1,000 files at once gets 409 `too_steep`. Lower it in steps.
-- A download that has begun finishes even if its file is removed.
+- A download that has begun finishes even if its file is removed, but not if its member is.
 - A download counts if it's answered 200, even if it's then broken off. Resuming it adds nothing.
   One with `If-Match`, `If-None-Match` or `If-Range` counts when it ends. Any other counts as it
   begins, even if the file then can't be read. If a count can't be saved, the download goes ahead.

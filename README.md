@@ -11,8 +11,8 @@ Afterward a file lingers until its room is needed, and the least downloaded per 
 
 It listens on `HOST` and `PORT` (127.0.0.1:8080), and keeps everything in the folder `DATA` (data).
 Its capacity is 0 until the administrator sets it. Set it somewhat below what the disk holds: it
-counts only files' bytes, and a removed file's take a moment to be freed, or as long as its last
-download does.
+counts only files' bytes. A removed file's take a moment to be freed, or as long as its last
+download does, and each abandoned attempt at an upload keeps its own for up to 5 s.
 
     api=127.0.0.1:8080
     log_in() { curl -s $api/login --json "$1" | jq -r '"Authorization: Bearer " + .token'; }
@@ -46,7 +46,7 @@ Sizes are in bytes. Days are UTC dates, and a range includes both ends.
 | `GET /files/:id/content` | Downloads anyone's file. To resume, send `Range` along with the ETag in `If-Range` |
 | `GET /files?from&limit`, `GET /files/:id` | Your files, whose `status` is `offered`, `uploading`, `guaranteed` or `lingering`. Pass a page's `next` as `from` |
 | `DELETE /files/:id` | Deletes your file, or declines your offer |
-| `GET /next-to-go?limit` | Your lingering files, first to go first, with each one's `position` among everyone's. A file goes once more than its `headroom` bytes are uploaded |
+| `GET /next-to-go?limit` | Your lingering files, first to go first, with each one's `position` among everyone's. A file goes as soon as uploads of more than its `headroom` bytes have begun |
 | `GET /forecast?from&days` | The `guaranteed`, unused `reserved` and `free` bytes on each of up to 366 days, and the bytes `on_disk` now |
 | `GET /reservations` | Those that are open or still to come. While one is open, a file draws on its room by naming its id |
 | `POST /login` `{name, password}`, `POST /logout`, `POST /password` `{old_password, new_password}` | Sessions, by bearer token |
@@ -87,13 +87,15 @@ the caller and the time, and sending the reply are only tested.
   file's headroom is the empty room plus the files ahead of it.
 - Making room removes just the files whose headroom in that queue is less than the bytes to come, up
   to 1,000 in one change. That's an offer's size as its upload begins, or 0 when the capacity
-  changes. No guaranteed file goes that way, not even the uploader's own.
+  changes, and room is made at no other time. No guaranteed file goes that way, not even the
+  uploader's own.
 - `GET /next-to-go` shows your files at their places in the same queue, and leaves none out, up to
   its `limit`.
 - A download that's counted is recent on that day and the six after.
 
 The amount of empty room, the order of ties, that no file is queued twice, and that the removals
-free enough room are only tested. So are which downloads count, and saving their counts.
+free enough room are only tested. So are which downloads count, saving their counts, and that an
+upload that's refused for its headers removes nothing.
 
 **Proved of privacy:** `GET /files` and `GET /next-to-go` list only your own files, and the lookup
 behind showing, uploading and deleting one finds only your own. That nothing else in a reply gives
@@ -104,10 +106,14 @@ different secrets and comparing what others are sent.
 member has over 10,000 files and offers.
 
 **Only tested,** besides those: the forecast, the deadlines on offers, who can download what, and
-that files' bytes and offers survive crashes, disk faults and simultaneous callers. Generated weeks
-with two members, failed uploads and restarts are compared with a plain model. Three overlapping
-uploads are tried in every order of their changes, and test/huge_file.sh passes 2 GiB through the
-built server.
+that a refused reservation or capacity names the *first* day that wouldn't fit. The proofs count the
+sizes in files' records, so everything about the real disk is only tested too: that an upload waits
+for removed bytes to be freed, and that files and offers survive crashes, disk faults and
+simultaneous callers.
+
+Generated weeks with two members, failed uploads and restarts are compared with a plain model. Three
+overlapping uploads are tried in every order of their changes, and test/huge_file.sh passes 2 GiB
+through the built server.
 
 ## The code
 

@@ -63,8 +63,9 @@ fn upload(
   }
 }
 
-// Fails if the request's idempotency key is malformed, or was used for another request.
-// `attachments.receive` looks at the key before it asks for the owner, so this stops it there.
+// Sends the first reply again if this request repeats one, and fails if its idempotency key is
+// malformed or was used for another. `attachments.receive` looks at the key before it asks for the
+// file's owner, so this stops it there.
 fn answer_if_repeat(
   caller: SignedIn<Text>,
   edit out: http.Stream,
