@@ -61,3 +61,54 @@ test "an upload that was offered a lingering file's room gets it from a stalled 
     expect bob.get("/files/{id}/content").status() == 404
   })
 }
+
+type Removal = deletion | upload | lower_capacity
+
+test "however a file goes, each download of it ends in 5 s, and no other download does" {
+  set_time_limit(120s)
+  removal = each(Removal.all)
+  with_server(() => {
+    (boss, ann) = (log_in("boss"), new_member("ann"))
+    _ = resize(boss, 2 * large_size)
+    (going, staying) = (store(ann, large_size, days: 1), store(ann, large_size, days: 1))
+    move_clock(48h)
+
+    // The first has fewer downloads, so it's the first to go.
+    for _ in 0..2 { _ = ann.get("/files/{staying}/content") }
+    for id in [going, staying] {
+      tag = ann.get("/files/{id}/content").header("etag")
+      stall("0 {id}", ann, id)
+      stall("1 {id}", boss.with_header("if-match", tag), id)
+      stall("2 {id}", boss.with_header("if-range", tag).with_header("range", "bytes=9-"), id)
+    }
+
+    free_before = free_bytes()
+    match removal {
+      :deletion => expect ann.delete("/files/{going}").status() == 204
+      :upload => _ = store(boss, size: 1, days: 1)
+      :lower_capacity => expect resize(boss, large_size).status() == 200
+    }
+
+    wait(4s)
+    expect free_bytes() - free_before > large_size * 9 / 10
+    for i in 0..3 { expect finish_reading("{i} {going}") == :broken_off }
+    for i in 0..3 { expect finish_reading("{i} {staying}") == :whole }
+  })
+}
+
+test "a download outlasts its file's guarantee, and an upload that doesn't need its room" {
+  with_server(() => {
+    (ann, bob, cy) = (new_member("ann"), new_member("bob"), new_member("cy"))
+    _ = resize(log_in("boss"), 3 * large_size)
+    id = store(ann, large_size, days: 1)
+    move_clock(38h + 59m + 45s)
+    stall("bob", bob, id)
+    expect ann.get("/files/{id}").text_at("status") == "guaranteed"
+
+    wait(20s)
+    _ = store(cy, large_size, days: 1)
+    wait(10s)
+    expect finish_reading("bob") == :whole
+    expect ann.get("/files/{id}").text_at("status") == "lingering"
+  })
+}
