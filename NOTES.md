@@ -1,10 +1,6 @@
 # Notes
 
 ## Open questions
-- **Which gives way, a download or an upload?** A download that has begun finishes even if its file
-  is removed, and its bytes stay on the disk meanwhile, outside the capacity. If the disk has less
-  to spare than that, an offered upload gets 507 until the download ends, and a member can drag one
-  out. The alternative is to break off the download.
 - **Should lingering files go before any bytes arrive?** They go as an upload begins. So a member
   can remove them all by beginning a large upload and sending nothing. The alternative is to remove
   them as the bytes come, which would let an upload fail halfway for lack of room.
@@ -33,6 +29,10 @@
 5. A file past its guarantee goes only when its room is needed, and those with the fewest recent
    downloads per byte go first, in the order that their owners are shown.
 6. Nobody sees my file unless I give them its id.
+7. An upload that I was offered isn't refused because of files that are lingering or already
+   removed.
+8. A download that ends normally has exactly the bytes that I asked for, and one of a file that's
+   still there is never broken off to make room.
 
 ## Other rules
 - If only today fits, the offer is for the rest of today.
@@ -53,7 +53,9 @@
 - An upload that's refused for its headers hasn't begun, so it removes no file and takes over from
   no other attempt. The body has to be the whole file, and not a form, a part or an encoding of it.
 - A capacity that would remove over 1,000 files at once gets 409 `too_steep`. Lower it in steps.
-- A download that has begun finishes even if its file is removed, but not if its member is.
+- When a file is removed, its downloads are broken off within 5 s, short of their `Content-Length`.
+  A download doesn't keep a file from going, and isn't broken off because the guarantee has ended.
+  It is broken off if its member is removed.
 - A download counts if it's answered 200, even if it's then broken off. Resuming it adds nothing.
   One with `If-Match`, `If-None-Match` or `If-Range` counts when it ends. Any other counts as it
   begins, even if the file then can't be read. If a count can't be saved, the download goes ahead.

@@ -11,8 +11,8 @@ Afterward a file lingers until its room is needed, and the least downloaded per 
 
 It listens on `HOST` and `PORT` (127.0.0.1:8080), and keeps everything in the folder `DATA` (data).
 Its capacity is 0 until the administrator sets it. Set it somewhat below what the disk holds: it
-counts only files' bytes. A removed file's take a moment to be freed, or as long as its last
-download does, and each abandoned attempt at an upload keeps its own for up to 5 s.
+counts only files' bytes. A removed file's take a moment to be freed, and its downloads and
+abandoned attempts at an upload can keep theirs for up to 5 s.
 
     api=127.0.0.1:8080
     log_in() { curl -s $api/login --json "$1" | jq -r '"Authorization: Bearer " + .token'; }

@@ -18,15 +18,13 @@ type Ending = whole | broken_off
 // Reads the rest of a stalled download of a file that `store` made.
 fn finish_reading(connection: Str) -> Ending {
   reply = scenarios.write_bytes_until(connection, [], 10s, _ => false)
-  (head, rest) = reply.bytes().cut_bytes("\r\n\r\n")
-  body = rest else panic("the download was answered")
+  if reply.end is :truncated { return :broken_off }  // The connection was reset.
+
+  (head, body) = reply.bytes().cut_bytes("\r\n\r\n")
   length =
     scenarios.header_in(head.utf8_lossy(), "content-length").to_int() else panic("it has one")
-  expect head.starts_with("HTTP/1.1 20") and body.all(byte => byte == 'x')
-  if body.size == length { return :whole }
-
-  expect body.size < length and reply.is_closed()
-  :broken_off
+  expect head.starts_with("HTTP/1.1 20") and body == "x".repeat(length).bytes
+  :whole
 }
 
 fn free_bytes() -> Int { scenarios.main_host().edit_disk(disk => disk.free_bytes) }

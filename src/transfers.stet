@@ -249,6 +249,17 @@ fn is_conditional(request: Request) -> Bool {
 }
 
 fn download(caller: SignedIn<Text>, edit out: http.Stream, id: Str, request: Request) {
+  // An open file keeps its bytes on the disk, and a removed file's room may have been offered.
+  out.abort_unless(
+    1s,
+    () => database.state().files.has(id),
+    stream => send_and_count(caller, edit stream, id, request),
+  ) catch e {
+    fail if e.log_tag() == "lapsed" { error.not_found() } else { e }
+  }
+}
+
+fn send_and_count(caller: SignedIn<Text>, edit out: http.Stream, id: Str, request: Request) {
   (name, contents) = access.shared_file(database.state(), id)
 
   // A long download should protect its file from the start. But a conditional one may be sent none

@@ -51,12 +51,17 @@ kill -9 "$server"
 wait "$server" || true
 start
 
-# A download that has begun goes on to its end, even if the file is removed after its first byte.
-call "/files/$huge/content" | {
-  dd bs=1 count=1 2>/dev/null
-  call "/files/$huge" -X DELETE
-  cat
-} | cmp - export.csv
+call "/files/$huge/content" | cmp - export.csv
+
+# This one stalls after its first byte, and the file is deleted.
+{ call "/files/$huge/content" || echo $? > curl_status; } | {
+  dd bs=1 count=1 of=/dev/null 2>/dev/null
+  call "/files/$huge" -f -X DELETE
+  sleep 5
+  expect "deleted files still open" "$(ls -l "/proc/$server/fd" | grep -c 'blobs/.*(deleted)')" 0
+  cat > /dev/null
+}
+expect "curl's status for a reset connection" "$(cat curl_status)" 56
 expect "a later download" "$(call "/files/$huge/content" | field error)" not_found
 
 kill "$server"
