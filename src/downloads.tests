@@ -110,3 +110,61 @@ test "a download outlasts its file's guarantee, and an upload that doesn't need 
     expect ann.get("/files/{id}").text_at("status") == "lingering"
   })
 }
+
+fn recent_downloads(owner: TestClient, id: Str) -> Int {
+  owner.get("/files/{id}").int_at("recent_downloads")
+}
+
+// No two stretches of it are alike.
+fn hundred_bytes() -> Text { List.filled_by(50, i => i.zero_pad(2)).join("") }
+
+fn store_text(owner: TestClient, contents: Str) -> Text {
+  id = ask(owner, contents.size, days: 1).text_at("id")
+  expect send(owner, id, contents).status() == 200
+  id
+}
+
+test "a range needs no If-Range, and counts only from the first byte" {
+  with_server(() => {
+    (ann, bob, contents) = (new_member("ann"), new_member("bob"), hundred_bytes())
+    _ = resize(log_in("boss"), 1_000)
+    id = store_text(ann, contents)
+    path = "/files/{id}/content"
+
+    // Each case has the range, the first byte that's sent, and the count afterward.
+    cases: List<(Text, Size?, Int)> = [
+      ("50-", 50, 0),
+      ("-10", 90, 0),
+      ("100-", none, 0),
+      ("0-", 0, 1),
+      ("-500", 0, 2),
+    ]
+    for (range, first, count) in cases {
+      reply = bob.with_header("range", "bytes={range}").get(path)
+      if first is some(at) {
+        expect reply.status() == 206 and reply.body == contents[at..]
+        expect reply.header("content-range") == "bytes {at}-99/100"
+      } else {
+        expect reply.status() == 416
+      }
+
+      expect (range, recent_downloads(ann, id)) == (range, count)
+    }
+
+    whole = bob.with_header("range", "bytes=50-").with_header("if-range", `"other"`).get(path)
+    expect whole.status() == 200 and whole.body == contents and recent_downloads(ann, id) == 3
+  })
+}
+
+test "a whole file counts when it's fetched as a range with If-Range" {
+  with_server(() => {
+    ann = new_member("ann")
+    id = store(ann, size: 100, days: 1)
+    path = "/files/{id}/content"
+    ranged =
+      ann.with_header("if-range", ann.get(path).header("etag")).with_header("range", "bytes=0-")
+    expect ranged.get(path).status() == 206
+    wait(1s)
+    expect recent_downloads(ann, id) == 2
+  })
+}
