@@ -1,6 +1,8 @@
 // What becomes of a download when its file goes, and when it's resumed.
 import server/scenarios { move_clock, TestClient, wait }
-import ./scenes { ask, log_in, new_member, raw_head, resize, send, store, with_server }
+import ./scenes {
+  ask, has_first_byte, log_in, new_member, raw_head, resize, send, store, with_server,
+}
 
 with scenarios
 
@@ -166,5 +168,87 @@ test "a whole file counts when it's fetched as a range with If-Range" {
     expect ranged.get(path).status() == 206
     wait(1s)
     expect recent_downloads(ann, id) == 2
+  })
+}
+
+// Every pair of ends that's near one of the file's, and some ranges that are oddly spelled.
+fn many_ranges() -> List<Text> {
+  ends: List<Text> = ["", "0", "00", "1", "99", "100", "101", "9".repeat(30)]
+  odd: List<Text> = [
+    "", "bytes", "lines=0-", "BYTES=5-", "bytes= 0-5", "bytes=0-1,5-6", "bytes=200-,0-",
+    "bytes=5-,",
+  ]
+  ends.flat_map(first => ends.map(last => "bytes={first}-{last}")) + odd
+}
+
+test "any range is answered as with a matching If-Range, with the bytes that its reply names" {
+  with_server(() => {
+    (ann, contents) = (new_member("ann"), hundred_bytes())
+    id = store_text(ann, contents)
+    path = "/files/{id}/content"
+    tag = ann.get(path).header("etag")
+
+    var count = 1
+    for range in many_ranges() {
+      asking = ann.with_header("range", range)
+      (plain, guarded) = (asking.get(path), asking.with_header("if-range", tag).get(path))
+      expect (range, plain.status(), plain.body) == (range, guarded.status(), guarded.body)
+      if plain.status() == 200 { expect plain.body == contents }
+      if plain.status() == 206 {
+        span = plain.header("content-range")
+        first = span.trim_prefix("bytes ").cut('-').0.to_int() else panic("it's a number")
+        end = first + plain.body.size
+        expect span == "bytes {first}-{end - 1}/100" and span == guarded.header("content-range")
+        expect plain.body == contents[first..end]
+      }
+
+      if has_first_byte(plain) { count += 2 }
+      expect (range, recent_downloads(ann, id)) == (range, count)
+    }
+  })
+}
+
+test "a download from the first byte counts while it's running, and a crash doesn't undo that" {
+  with_server(() => {
+    ann = new_member("ann")
+    _ = resize(log_in("boss"), large_size)
+    id = store(ann, large_size, days: 1)
+    ranged = ann.with_header("range", "bytes=0-")
+    stall("plain", ranged, id)
+    stall(
+      "guarded",
+      ranged.with_header("if-range", ann.get("/files/{id}/content").header("etag")),
+      id,
+    )
+
+    scenarios.kill()
+    scenarios.start([])
+    expect recent_downloads(ann, id) == 3
+  })
+}
+
+type Damage = lost | cut_short | forbidden
+
+test "a stored file that can't be read is a server error, and doesn't count" {
+  damage = each(Damage.all)
+  with_server(() => {
+    ann = new_member("ann")
+    id = store_text(ann, "north,12345")
+    scenarios.main_host().edit_disk(disk => {
+      path = disk.files.keys().first_where(each => disk.files[each].contains("north,12345"))
+        else panic("it's on the disk")
+      match damage {
+        :lost => _ = disk.files.swap_remove(path)
+        :cut_short => _ = disk.files[path].pop()
+        :forbidden => disk.denied.push(path)
+      }
+    })
+
+    for client in [ann, ann.with_header("range", "bytes=0-0")] {
+      expect client.get("/files/{id}/content").status() == 503
+    }
+
+    wait(1s)
+    expect recent_downloads(ann, id) == 0
   })
 }

@@ -62,6 +62,12 @@ pub fn store(member: TestClient, size: Int, days: Int) -> Text {
   id
 }
 
+// Whether a download that got this reply should count.
+pub fn has_first_byte(reply: Reply) -> Bool {
+  reply.status() == 200
+    or reply.status() == 206 and reply.header("content-range").starts_with("bytes 0-")
+}
+
 // The head of a request whose body has `size` bytes, for a test that works the connection itself.
 pub fn raw_head(member: TestClient, route: Str, size: Int) -> Text {
   headers = member.headers.map(((name, value)) => "{name}: {value}\r\n").join("")

@@ -4,7 +4,9 @@ import time { Date }
 import server/saved_state
 import server/scenarios { anonymous, move_clock, TestClient, wait }
 import ./file { ordinary_pool, Stage }
-import ./scenes { ask, log_in, new_member, raw_head, resize, send, store, with_server }
+import ./scenes {
+  ask, has_first_byte, log_in, new_member, raw_head, resize, send, store, with_server,
+}
 
 with scenarios
 
@@ -196,8 +198,8 @@ test "a download counts only if the file is sent, and it isn't being resumed" {
       ([("if-match", tag), ("if-none-match", tag)], 304, 0),
       ([("if-modified-since", far_off)], 200, 1),
       ([("if-unmodified-since", long_ago)], 200, 1),
-      ([("range", "bytes=3-")], 200, 1),
-      ([("range", "bytes=9-")], 200, 1),
+      ([("range", "bytes=3-")], 206, 0),
+      ([("range", "bytes=9-")], 416, 0),
       ([("range", "bytes=3-"), ("if-range", tag)], 206, 0),
       ([("range", "bytes=9-"), ("if-range", tag)], 416, 0),
       ([("range", "bytes=3-"), ("if-range", `"other"`)], 200, 1),
@@ -216,26 +218,32 @@ test "a download counts only if the file is sent, and it isn't being resumed" {
   })
 }
 
-test "whatever its headers and however it ends, a download counts just if it's answered 200" {
+test "whatever its headers and however it ends, a download counts just if it has the first byte" {
   set_time_limit(120s)
   with_server(() => {
     ann = new_member("ann")
-    _ = resize(log_in("boss"), 1_000_000)
-    id = store(ann, size: 1_000_000, days: 3)
+    _ = resize(log_in("boss"), 1_000_001)
+    (id, neighbor) = (store(ann, size: 1_000_000, days: 3), store(ann, size: 1, days: 3))
     path = "/files/{id}/content"
-    tag = ann.get(path).header("etag")
+    tags: List<Text> = [
+      ann.get(path).header("etag"),
+      ann.get("/files/{neighbor}/content").header("etag"),
+      `"other"`,
+    ]
 
-    var clients: List<TestClient> = [ann, ann.with_header("range", "bytes=9-")]
+    var clients: List<TestClient> = [
+      ann,
+      ann.with_header("range", "bytes=9-"),
+      ann.with_header("range", "bytes=0-"),
+    ]
     for name in ["if-match", "if-none-match", "if-range"] {
-      clients += clients.flat_map(client => {
-        [client.with_header(name, tag), client.with_header(name, `"other"`)]
-      })
+      clients += clients.flat_map(client => tags.map(tag => client.with_header(name, tag)))
     }
 
     var count = 1
     for client in clients {
       // Each downloads twice, and hangs up on the second.
-      if client.get(path).status() == 200 { count += 2 }
+      if has_first_byte(client.get(path)) { count += 2 }
       _ = scenarios.write("broken", raw_head(client, "GET {path}", size: 0), 0s)
       wait(1s)
       scenarios.close("broken")
