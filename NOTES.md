@@ -8,8 +8,6 @@
   can take it back, even after removing the member. SPEC.md lets only an owner end a guarantee.
 - **Should lingering files count toward a member's 10,000?** They do, and go only when their bytes
   are needed. So a member with that many small ones is refused until they delete some.
-- **Should a plain `Range` resume a download?** It needs `If-Range` too. So `curl -C -` fails, and
-  each try counts as a download.
 - **Who may use a reservation?** SPEC.md doesn't say how a flood gets its room. Here any member may
   name a reservation while it's open, and an upload that names none is kept out of it.
 - **Who may upload and download?** Sales exports seem confidential, so the administrator makes each
@@ -33,6 +31,7 @@
    removed.
 8. A download that ends normally has exactly the bytes that I asked for, and one of a file that's
    still there is never broken off to make room.
+9. Resuming a download doesn't count it again.
 
 ## Other rules
 - If only today fits, the offer is for the rest of today.
@@ -56,9 +55,11 @@
 - When a file is removed, its downloads are broken off within 5 s, short of their `Content-Length`.
   A download doesn't keep a file from going, and isn't broken off because the guarantee has ended.
   It is broken off if its member is removed.
-- A download counts if it's answered 200, even if it's then broken off. Resuming it adds nothing.
-  One with `If-Match`, `If-None-Match` or `If-Range` counts when it ends. Any other counts as it
-  begins, even if the file then can't be read. If a count can't be saved, the download goes ahead.
+- A download counts just if it's answered 200, or 206 from the file's first byte, even if it's then
+  broken off. It's counted as it begins, unless that hangs on whether an ETag that it names is the
+  file's, as with `If-Match`. Then it's counted when it ends, so a crash can lose the count. If a
+  count can't be saved, the download goes ahead.
+- A request for several ranges gets the whole file.
 - A clock that's set back revives guarantees, and they're honored. Their days may then be over
   capacity, so an upload that was already offered can get 409 `room_in_use`.
 - A file has 1 byte to 1 PiB, a name of up to 255 bytes, and a requested lifetime of 1 to 3,650

@@ -43,7 +43,7 @@ Sizes are in bytes. Days are UTC dates, and a range includes both ends.
 |-|-|
 | `POST /files` `{name, size, days, reservation?}` | Offers a lifetime, and holds its room. `guaranteed_through` is today plus `days`, or else earlier, and then `first_unfit_day` is the day after it |
 | `PUT /files/:id/content` | Takes up the offer. The body has to be `size` bytes, begin within an hour, and end within a day of beginning. `upload_by` is the deadline that applies now |
-| `GET /files/:id/content` | Downloads anyone's file. To resume, send `Range` along with the ETag in `If-Range` |
+| `GET /files/:id/content` | Downloads anyone's file. To resume, send `Range`, as `curl -C -` and `wget -c` do |
 | `GET /files?from&limit`, `GET /files/:id` | Your files, whose `status` is `offered`, `uploading`, `guaranteed` or `lingering`. Pass a page's `next` as `from` |
 | `DELETE /files/:id` | Deletes your file, or declines your offer |
 | `GET /next-to-go?limit` | Your lingering files, first to go first, with each one's `position` among everyone's. A file goes as soon as uploads of more than its `headroom` bytes have begun |

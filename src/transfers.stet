@@ -5,7 +5,8 @@ import tasks
 import time
 import unix { FileInfo }
 import server/attachments
-import server/http { Request, SignedIn }
+import server/blobs
+import server/http { ConditionalResult, Request, SignedIn }
 import server/rules
 import server/saved_state { Tx }
 import server/verbs { Verbs }
@@ -242,12 +243,6 @@ fn awaited_file(state: State, tx: Tx, id: Str, begun: File) -> File {
   file
 }
 
-fn is_conditional(request: Request) -> Bool {
-  request.header("if-match") is not none
-    or request.header("if-none-match") is not none
-    or request.header("if-range") is not none
-}
-
 fn download(caller: SignedIn<Text>, edit out: http.Stream, id: Str, request: Request) {
   // An open file keeps its bytes on the disk, and a removed file's room may have been offered.
   out.abort_unless(
@@ -262,27 +257,59 @@ fn download(caller: SignedIn<Text>, edit out: http.Stream, id: Str, request: Req
 fn send_and_count(caller: SignedIn<Text>, edit out: http.Stream, id: Str, request: Request) {
   (name, contents) = access.shared_file(database.state(), id)
 
-  // A long download should protect its file from the start. But a conditional one may be sent none
-  // of the file or only the rest, and only `attachments.send` can tell, so it's counted afterward.
-  counts_afterward = is_conditional(request)
-  if not counts_afterward { count_download(caller, id) }
-  attachments.send(
+  // A long download should protect its file from the start, so it's counted now if it's sure to
+  // count. Otherwise only the reply's status can tell.
+  answers = possible_answers(request, contents.blob.size)
+  is_counted = answers.all(counts_as_download) and is_readable(contents)
+  if is_counted { count_download(caller, id) }
+
+  // An id's bytes never change, so a range needs no If-Range.
+  head = http.user_file_download("application/octet-stream", name, [])
+    .header("cache-control", "private, no-store")
+  blobs.send_with_headers(
     request,
     database.upload_folder(),
-    contents,
-    "application/octet-stream",
-    name,
+    contents.blob,
+    head,
     edit out,
   ) catch e {
-    if counts_afterward { count_if_answered_200(caller, id, out) }
+    if not is_counted { count_by_status(caller, id, answers, out.status()) }
     fail e
   }
 
-  if counts_afterward { count_if_answered_200(caller, id, out) }
+  if not is_counted { count_by_status(caller, id, answers, out.status()) }
 }
 
-fn count_if_answered_200(caller: SignedIn<Text>, id: Str, out: http.Stream) {
-  if out.status() == 200 {
+// The library doesn't tell a file's ETag, but each is this long without its quotes.
+const tag_size = 24
+
+// The answer if the file's ETag is none of those that the request names, and if it's each of them.
+fn possible_answers(request: Request, size: Int) -> List<ConditionalResult> {
+  var tags: List<Text?> = [none]
+  for value in [
+    request.header("if-match"),
+    request.header("if-none-match"),
+    request.header("if-range"),
+  ] {
+    for part in (value else "").split('"') {
+      if part.size == tag_size { tags.push(part) }
+    }
+  }
+
+  tags.map(tag => request.check_preconditions(http.Version { tag, size }))
+}
+
+// Only an answer with the first byte does, so that resuming a download adds nothing.
+fn counts_as_download(answer: ConditionalResult) -> Bool { answer is :full | :partial(0, _) }
+
+// If it isn't, sending it will say why.
+fn is_readable(contents: attachments.File) -> Bool {
+  blobs.read(database.upload_folder(), contents.blob, 0, 1, _ => {}) catch _ { return false }
+  true
+}
+
+fn count_by_status(caller: SignedIn<Text>, id: Str, answers: [ConditionalResult], status: u16) {
+  if answers.any(answer => answer.status() == status and counts_as_download(answer)) {
     tasks.uncanceled(5s, () => count_download(caller, id))  // The client may have hung up by now.
   }
 }

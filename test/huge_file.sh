@@ -51,7 +51,10 @@ kill -9 "$server"
 wait "$server" || true
 start
 
-call "/files/$huge/content" | cmp - export.csv
+# A download is cut off partway and resumed, and counts once.
+call "/files/$huge/content" 2>/dev/null | head -c 1000000 > start.csv
+call "/files/$huge/content" -C 1000000 | cat start.csv - | cmp - export.csv
+expect "the count" "$(call "/files/$huge" | grep -o '"recent_downloads":[0-9]*' | cut -d: -f2)" 1
 
 # This one stalls after its first byte, and the file is deleted.
 { call "/files/$huge/content" || echo $? > curl_status; } | {
