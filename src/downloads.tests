@@ -1,4 +1,5 @@
 // What becomes of a download when its file goes, and when it's resumed.
+import tasks
 import server/scenarios { move_clock, TestClient, wait }
 import ./scenes {
   ask, has_first_byte, log_in, new_member, raw_head, resize, send, store, with_server,
@@ -250,5 +251,28 @@ test "a stored file that can't be read is a server error, and doesn't count" {
 
     wait(1s)
     expect recent_downloads(ann, id) == 0
+  })
+}
+
+test "downloads that race their file's deletion get the file or 404" {
+  head_start = each(0ms, 2ms, 4ms, 8ms)
+  with_server(() => {
+    (ann, bob) = (new_member("ann"), new_member("bob"))
+    id = store(ann, size: 100, days: 1)
+    (replies, deleted) = simulate(
+      only: [],
+      () => tasks.all(
+        () => tasks.map_index(12, _ => bob.get("/files/{id}/content")),
+        () => {
+          wait(head_start)
+          ann.delete("/files/{id}")
+        },
+      ),
+    )
+
+    expect deleted.status() == 204
+    for reply in replies {
+      expect reply.status() == 404 or reply.body == "x".repeat(100)
+    }
   })
 }
