@@ -65,6 +65,18 @@ test "an upload that was offered a lingering file's room gets it from a stalled 
 
 type Removal = deletion | upload | lower_capacity
 
+// Removes the file that's first in the queue, on a disk that's at its capacity.
+fn remove(owner: TestClient, boss: TestClient, id: Str, removal: Removal) {
+  match removal {
+    :deletion => expect owner.delete("/files/{id}").status() == 204
+    :upload => _ = store(boss, size: 1, days: 1)
+    :lower_capacity => {
+      capacity = boss.get("/forecast?days=1").int_at("capacity")
+      expect resize(boss, capacity - 1).status() == 200
+    }
+  }
+}
+
 test "however a file goes, each download of it ends in 5 s, and no other download does" {
   set_time_limit(120s)
   removal = each(Removal.all)
@@ -84,12 +96,7 @@ test "however a file goes, each download of it ends in 5 s, and no other downloa
     }
 
     free_before = free_bytes()
-    match removal {
-      :deletion => expect ann.delete("/files/{going}").status() == 204
-      :upload => _ = store(boss, size: 1, days: 1)
-      :lower_capacity => expect resize(boss, large_size).status() == 200
-    }
-
+    remove(ann, boss, going, removal)
     wait(4s)
     expect free_bytes() - free_before > large_size * 9 / 10
     for i in 0..3 { expect finish_reading("{i} {going}") == :broken_off }
@@ -273,6 +280,44 @@ test "downloads that race their file's deletion get the file or 404" {
     expect deleted.status() == 204
     for reply in replies {
       expect reply.status() == 404 or reply.body == "x".repeat(100)
+    }
+  })
+}
+
+test "whatever removes its file and whenever, a download gets its usual answer or 404" {
+  set_time_limit(120s)
+  removal = each(Removal.all)
+  with_server(() => {
+    boss = log_in("boss")
+    id = store(boss, size: 100, days: 1)
+    path = "/files/{id}/content"
+    tag = boss.get(path).header("etag")
+    clients = [
+      boss,
+      boss.with_header("range", "bytes=9-"),
+      boss.with_header("if-match", tag),
+      boss.with_header("if-none-match", tag),
+    ]
+
+    usual = clients.map(client => client.get(path))
+    move_clock(48h)
+
+    // One of each kind begins every 2 ms, from before the file goes until after.
+    (replies, _) = simulate(
+      only: [],
+      () => tasks.all(
+        () => tasks.map_index(48, i => {
+          wait(2ms * (i / 4))
+          clients[i % 4].get(path)
+        }),
+        () => remove(boss, boss, id, removal),
+      ),
+    )
+
+    expect replies[47].status() == 404
+    for i, reply in replies {
+      expect reply.status() == 404
+        or (reply.end, reply.body) == (usual[i % 4].end, usual[i % 4].body)
     }
   })
 }
