@@ -59,6 +59,8 @@
   broken off. It's counted as it begins, unless that hangs on whether an ETag that it names is the
   file's, as with `If-Match`. Then it's counted when it ends, so a crash can lose the count. If a
   count can't be saved, the download goes ahead.
+- A download whose file goes before it's answered gets 404. One of a stored file that can't be read
+  gets 503.
 - A request for several ranges gets the whole file.
 - A clock that's set back revives guarantees, and they're honored. Their days may then be over
   capacity, so an upload that was already offered can get 409 `room_in_use`.

@@ -302,7 +302,7 @@ test "whatever removes its file and whenever, a download gets its usual answer o
     usual = clients.map(client => client.get(path))
     move_clock(48h)
 
-    // One of each kind begins every 2 ms, from before the file goes until after.
+    // One of each kind begins every 2 ms while the file is being removed.
     (replies, _) = simulate(
       only: [],
       () => tasks.all(
@@ -314,7 +314,7 @@ test "whatever removes its file and whenever, a download gets its usual answer o
       ),
     )
 
-    expect replies[47].status() == 404
+    for client in clients { expect client.get(path).status() == 404 }
     for i, reply in replies {
       expect reply.status() == 404
         or (reply.end, reply.body) == (usual[i % 4].end, usual[i % 4].body)

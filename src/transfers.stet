@@ -250,7 +250,8 @@ fn download(caller: SignedIn<Text>, edit out: http.Stream, id: Str, request: Req
     () => database.state().files.has(id),
     stream => send_and_count(caller, edit stream, id, request),
   ) catch e {
-    fail if e.log_tag() == "lapsed" { error.not_found() } else { e }
+    // The file can go at any point, even between finding its row and opening it.
+    fail if database.state().files.has(id) { e } else { error.not_found() }
   }
 }
 
