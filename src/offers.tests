@@ -1,4 +1,6 @@
 import tasks
+import server/attachments
+import server/saved_state
 import server/scenarios
 import ./scenes { ask, has_no_room, log_in, march, new_member, reserve, resize, with_server }
 
@@ -87,4 +89,41 @@ test "if only today fits, the offer is for today, and lapses at midnight" {
     expect offer.text_at("guaranteed_through") == march(1)
     expect offer.text_at("upload_by").starts_with("{march(2)}T00:00:00")
   })
+}
+
+// Makes the changes that store 10 bytes for Ann at noon on a day of March, and returns whether the
+// rules allow the offer. A scene would take minutes to store 10,000 files.
+fn try_to_store(edit state: State, id: Str, day: Int, days: Days) -> Bool {
+  noon = (Date.of(2027, 3, day) else panic("March has that day")).start_of_day() + 12h
+  var offered = copy state, tx = saved_state.fake_tx("ann", noon)
+  _ = add_offer(edit offered, id, "ann", noon, Wanted {
+    name: "q1.csv",
+    size: 10,
+    days,
+    reservation: none,
+  })
+
+  saved_state.run_rules(state, offered, edit tx)
+  if tx.broken_rule is not none { return false }
+
+  state = copy offered
+  file = state.files.get(id) else panic("it was offered")
+  state.update_file(id, File { ..file, stage: :stored(attachments.fake_file("0123456789")) })
+  saved_state.run_rules(offered, state, edit tx)
+  expect tx.broken_rule is none
+  true
+}
+
+test "a lingering file doesn't count toward its owner's 10,000, and doesn't go to make way" {
+  var state = State { capacity: 1_000_000 }
+  expect try_to_store(edit state, "brief", day: 1, days: 1)
+  expect try_to_store(edit state, "long", day: 1, days: 30)
+  long = copy (state.files.get("long") else panic("it was stored"))
+  for i in 0..9_998 { state.files.put("copy {i}", long) }
+
+  for day in 1..=2 { expect not try_to_store(edit state, "next", day, days: 1) }
+
+  expect try_to_store(edit state, "next", day: 3, days: 1)
+  expect state.files.size() == 10_001 and state.files.has("brief")
+  expect not try_to_store(edit state, "one more", day: 3, days: 1)
 }
