@@ -69,6 +69,25 @@ fn stored(size: ByteCount, last_day: Int) -> File {
   File { ..offered(size, last_day), stage: :stored(attachments.fake_file("x".repeat(size))) }
 }
 
+test "a member's own files count toward the 10,000 just until their last day has ended" {
+  var nearly_full = State { capacity: 50_000 }
+  for i in 0..9_999 { nearly_full.files.put("{i}", offered(1, 10 + i % 20)) }
+  for i in 0..10_001 { nearly_full.files.put("old {i}", stored(1, 1 + i % 9)) }
+
+  for last_day in [1, 9, 10, 11, 31] {
+    var uploading = offered(1, last_day)
+    uploading.begin_upload(march(last_day).start_of_day())
+    for file in [offered(1, last_day), uploading, stored(1, last_day)] {
+      for owner in ["an", "ann", "anna"] {
+        var before = copy nearly_full
+        before.files.put("last", File { ..file, owner })
+        is_refused = not is_allowed(before, "ann", state => state.files.put("a", offered(1, 10)))
+        expect (last_day, owner, is_refused) == (last_day, owner, owner == "ann" and last_day >= 10)
+      }
+    }
+  }
+}
+
 test "only its owner ends a file's guarantee" {
   var before = empty()
   before.files.put("a", stored(5, 10))
