@@ -6,8 +6,6 @@
   them as the bytes come, which would let an upload fail halfway for lack of room.
 - **Should one member's share be limited?** One may take all the free room for ten years, and nobody
   can take it back, even after removing the member. SPEC.md lets only an owner end a guarantee.
-- **Should lingering files count toward a member's 10,000?** They do, and go only when their bytes
-  are needed. So a member with that many small ones is refused until they delete some.
 - **Who may use a reservation?** SPEC.md doesn't say how a flood gets its room. Here any member may
   name a reservation while it's open, and an upload that names none is kept out of it.
 - **Who may upload and download?** Sales exports seem confidential, so the administrator makes each
@@ -65,4 +63,7 @@
 - A clock that's set back revives guarantees, and they're honored. Their days may then be over
   capacity, so an upload that was already offered can get 409 `room_in_use`.
 - A file has 1 byte to 1 PiB, a name of up to 255 bytes, and a requested lifetime of 1 to 3,650
-  days. A member may have 10,000 files and offers, and 100 reservations may be open or to come.
+  days. 100 reservations may be open or to come.
+- A member may have 10,000 offers, uploads under way and guaranteed files, and another offer gets
+  409. Lingering files don't count, however many there are, and none goes to make way under that
+  limit.

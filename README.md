@@ -103,7 +103,7 @@ away a file's id, name, contents or owner is only tested, mostly by playing a sc
 different secrets and comparing what others are sent.
 
 **Checked at each change,** which is refused otherwise: that the files on disk fit, and that no
-member has over 10,000 files and offers.
+offer takes a member over 10,000 offers, uploads and guaranteed files.
 
 **Only tested,** besides those: the forecast, the deadlines on offers, who can download what, and
 that a refused reservation or capacity names the *first* day that wouldn't fit. The proofs count the

@@ -26,9 +26,12 @@ claim never uses State.remove_file except [
 // Room is needed only for an upload or a lower capacity.
 claim never uses lingering.make_room except [transfers.try_to_begin, room.try_capacity]
 
-// Capacity is the only limit on a member's bytes.
+// Capacity is the only limit on a member's bytes, and on how many of their files may linger.
 const store_options = saved_state.Options {
-  files: attachments.Options { max_bytes_per_owner: system.no_limit },
+  files: attachments.Options {
+    max_bytes_per_owner: system.no_limit,
+    max_files_per_owner: system.no_limit,
+  },
 }
 
 fn add_routes(edit router: http.Router<Text>) {

@@ -10,7 +10,7 @@ import ./tally { Tally }
 import ./units { ByteCount, end_of_time, Name }
 
 pub const admin_role = 1
-const max_files_per_member = 10_000
+const max_files_per_member = 10_000  // Lingering files don't count.
 
 // Room that's set aside for a flood of uploads, on each day from the first to the last.
 pub data Reservation { name: Name, bytes: ByteCount, first_day: Date, last_day: Date }
@@ -26,6 +26,7 @@ pub ReservationIndexes is store.Indexes<Text, Reservation> {
 
 pub data FileIndexes {
   owner: store.Index<Text>,
+  owner_and_last_day: store.Index<(Text, Int)>,
   guarantee: store.Index<(Int, Text)>,  // the bytes that end on each day, in each pool
   on_disk: store.Index<Text>,           // one total, under the key ""
   deadline: store.Due,
@@ -34,6 +35,7 @@ pub data FileIndexes {
 pub FileIndexes is store.Indexes<Text, File> {
   fn add_keys(edit self, _id: Text, file: File) {
     @owner.add(file.owner)
+    @owner_and_last_day.add((file.owner, file.guaranteed_through.day_number()))
     @guarantee.add_amount((file.guaranteed_through.day_number(), file.pool), file.size)
     @deadline.add(file.deadline())
     if file.is_on_disk() { @on_disk.add_amount("", file.size) }
@@ -55,6 +57,11 @@ pub const database = saved_state.Database<State>.new()
 pub fn State.bytes_on_disk(self) -> Size { @files.sum_by(it => it.on_disk, "") }
 
 pub fn State.empty_bytes(self) -> Int { @capacity - @bytes_on_disk() }
+
+// A member's offers, uploads under way and guaranteed files.
+fn State.promised_file_count(self, owner: Text, today: Date) -> Size {
+  @files.all_by(it => it.owner_and_last_day).under(owner).from((owner, today.day_number())).count()
+}
 
 pub fn State.add_file(edit self, id: Text, take file: File) {
   claim every day: Int {
@@ -172,7 +179,7 @@ pub State is saved_state.Stored {
     within_quota = files.all_new_values(
       before.files,
       file => file.owner,
-      owner => files.count_by(it => it.owner, owner) <= max_files_per_member,
+      owner => after.promised_file_count(owner, today) <= max_files_per_member,
     )
 
     tx.guard_rule(
