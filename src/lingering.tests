@@ -222,3 +222,14 @@ test "an upload that needs two batches of removals takes just what it needs, in 
     expect bo.get("/forecast?days=1").int_at("on_disk") == 1_005
   })
 }
+
+test "an upload isn't refused because its owner's removed files are slow to free" {
+  set_time_limit(120s)
+  with_server(() => {
+    ann = new_member("ann")
+    _ = fill_with_lingerers(ann, 1_000)
+    id = ask(ann, size: 1_000, days: 1).text_at("id")
+    scenarios.set_disk_fault(:slow(2s))
+    expect send(ann.with_timeout(1h), id, "x".repeat(1_000)).status() == 200
+  })
+}

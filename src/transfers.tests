@@ -358,6 +358,33 @@ test "an upload also waits if what's left on the disk only crowds the store" {
   })
 }
 
+// Stores a file, begins a download of it that's never read, and deletes it.
+fn leave_on_disk(member: TestClient, size: Int) {
+  id = store(member, size, days: 1)
+  _ = scenarios.write("stalled", raw_head(member, "GET /files/{id}/content", size: 0), 0s)
+  wait(10ms)
+  expect member.delete("/files/{id}").status() == 204
+}
+
+test "two uploads that each fit beside a removed file's bytes don't run out of room together" {
+  with_small_disk((ann, first) => {
+    _ = ann.delete("/files/{first}")
+    leave_on_disk(ann, size: 2_400_000)
+    offers = List.filled_by(2, _ => ask(ann, size: 2_000_000, days: 1).text_at("id"))
+    replies = tasks.map(offers, id => send(ann, id, "n".repeat(2_000_000)))
+    expect replies.map(reply => reply.status()) == [200, 200]
+  })
+}
+
+test "a chunked upload waits too, if a removed file's bytes only crowd the store" {
+  with_small_disk((ann, first) => {
+    _ = ann.delete("/files/{first}")
+    leave_on_disk(ann, size: 1_800_000)
+    id = ask(ann, large_size, days: 1).text_at("id")
+    expect send_large(ann, id, is_chunked: true) == "HTTP/1.1 200 OK"
+  })
+}
+
 test "an upload that the disk really has no room for gets 507, and can be sent again" {
   set_time_limit(120s)
 
