@@ -312,15 +312,15 @@ fn with_small_disk(scene: fn(TestClient, Text)) {
 }
 
 // Returns the reply's status line. A chunked body doesn't declare its size.
-fn send_large(member: TestClient, id: Str, is_chunked: Bool) -> Text {
-  var head = raw_head(member, "PUT /files/{id}/content", large_size), body = "n".repeat(large_size)
+fn send_large(member: TestClient, id: Str, is_chunked: Bool, size: Size = large_size) -> Text {
+  var head = raw_head(member, "PUT /files/{id}/content", size), body = "n".repeat(size)
   if is_chunked {
-    head = head.replace("content-length: {large_size}", "transfer-encoding: chunked")
-    body = "{large_size.hex(1)}\r\n{body}\r\n0\r\n\r\n"
+    head = head.replace("content-length: {size}", "transfer-encoding: chunked")
+    body = "{size.hex(1)}\r\n{body}\r\n0\r\n\r\n"
   }
 
-  reply = scenarios.write_bytes_until("large", head + body, 60s, got => got.bytes().contains("}"))
-  scenarios.close("large")
+  reply = scenarios.write_bytes_until(id, head + body, 10m, got => got.bytes().contains("}"))
+  scenarios.close(id)
   reply.bytes().cut('\r').0.utf8_lossy()
 }
 
@@ -382,6 +382,40 @@ test "a chunked upload waits too, if a removed file's bytes only crowd the store
     leave_on_disk(ann, size: 1_800_000)
     id = ask(ann, large_size, days: 1).text_at("id")
     expect send_large(ann, id, is_chunked: true) == "HTTP/1.1 200 OK"
+  })
+}
+
+test "uploads that fill the capacity all fit, however much a removed file has left on the disk" {
+  set_time_limit(120s)
+  (left, upload_count, is_chunked) =
+    (each(1..=8) * large_size / 8, each(1, 2, 4), each(false, true))
+  with_small_disk((ann, first) => {
+    _ = ann.delete("/files/{first}")
+    leave_on_disk(ann, left)
+    size = large_size / upload_count
+    offers = List.filled_by(upload_count, _ => ask(ann, size, days: 1).text_at("id"))
+    statuses = tasks.map(offers, id => send_large(ann, id, is_chunked, size))
+    for status in statuses { expect status == "HTTP/1.1 200 OK" }
+  })
+}
+
+test "an upload waits for as long as removed files are being freed, whoever's they were" {
+  set_time_limit(120s)
+  (is_own, is_chunked) = (each(false, true), each(false, true))
+  with_server(() => {
+    (boss, ann) = (log_in("boss"), new_member("ann"))
+    _ = resize(boss, large_size)
+    for _ in 0..400 {
+      _ = store(if is_own { ann } else { boss }, large_size / 400, days: 1)
+    }
+
+    move_clock(48h)
+
+    // Most of this is kept back for the store, which has grown.
+    set_free_bytes(large_size * 3 / 4)
+    id = ask(ann, large_size, days: 1).text_at("id")
+    scenarios.set_disk_fault(:slow(10s))
+    expect send_large(ann, id, is_chunked) == "HTTP/1.1 200 OK"
   })
 }
 
