@@ -45,8 +45,9 @@
   room begins, even if it then fails, or when the capacity is lowered.
 - They go strictly in the queue's order, even where a later, larger file would have been enough.
   Among ties, the guarantee that ended first goes first.
-- An upload that the disk itself has no room for waits up to 30 s for removed bytes to be freed,
-  and then gets 507 `full`. It can be sent again.
+- An upload that the disk itself has no room for waits while removed bytes are being freed. After
+  30 s in which no room is gained, it gets 507 `full`, and can be sent again. If the disk has room
+  for it but not for all the uploads under way, it waits 7 s in that way, and then goes ahead.
 - An upload that's refused for its headers hasn't begun, so it removes no file and takes over from
   no other attempt. The body has to be the whole file, and not a form, a part or an encoding of it.
 - A capacity that would remove over 1,000 files at once gets 409 `too_steep`. Lower it in steps.

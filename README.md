@@ -120,4 +120,4 @@ through the built server.
 In src/, plan.stet projects disk use and queue.stet ranks lingering files, both on plain values.
 state.stet has the stored data and its rules, promises.stet makes the plan from it, and
 lingering.stet and lingerers.stet make the queue from it and remove files. The routes are in
-accounts, room, offers, transfers and owners.
+accounts, room, offers, transfers and owners, and disk.stet waits for room on the real disk.

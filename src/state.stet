@@ -29,6 +29,7 @@ pub data FileIndexes {
   owner_and_last_day: store.Index<(Text, Int)>,
   guarantee: store.Index<(Int, Text)>,  // the bytes that end on each day, in each pool
   on_disk: store.Index<Text>,           // one total, under the key ""
+  uploading: store.Index<Text>,         // the same
   deadline: store.Due,
 }
 
@@ -39,6 +40,7 @@ pub FileIndexes is store.Indexes<Text, File> {
     @guarantee.add_amount((file.guaranteed_through.day_number(), file.pool), file.size)
     @deadline.add(file.deadline())
     if file.is_on_disk() { @on_disk.add_amount("", file.size) }
+    if file.stage is :uploading(_) { @uploading.add_amount("", file.size) }
   }
 }
 
@@ -55,6 +57,8 @@ pub State is store.Tables
 pub const database = saved_state.Database<State>.new()
 
 pub fn State.bytes_on_disk(self) -> Size { @files.sum_by(it => it.on_disk, "") }
+
+pub fn State.bytes_uploading(self) -> Size { @files.sum_by(it => it.uploading, "") }
 
 pub fn State.empty_bytes(self) -> Int { @capacity - @bytes_on_disk() }
 

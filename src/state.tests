@@ -127,6 +127,8 @@ test "the indexes' totals are those of the rows, after any edits" (edits: List<F
     files = state.files.all().values()
     expect state.bytes_on_disk()
       == files.filter(file => file.stage is not :offered(_)).sum(file => file.size)
+    expect state.bytes_uploading()
+      == files.filter(file => file.stage is :uploading(_)).sum(file => file.size)
     for day in 1..=3 {
       for pool in ["1", "2", "3"] {
         ending = files.filter(file => file.guaranteed_through == march(day) and file.pool == pool)

@@ -3,7 +3,6 @@ import error
 import logging
 import tasks
 import time
-import unix { FileInfo }
 import server/attachments
 import server/blobs
 import server/http { ConditionalResult, Request, SignedIn }
@@ -11,6 +10,7 @@ import server/rules
 import server/saved_state { Tx }
 import server/verbs { Verbs }
 import ./access
+import ./disk
 import ./file { File }
 import ./lingering
 import ./state { database, State }
@@ -58,7 +58,7 @@ fn upload(
   out.abort_unless(
     5s,
     () => database.state().files.get(id)?.upload_attempts == begun.upload_attempts,
-    stream => receive_once_freed(caller, edit stream, request, id, begun),
+    stream => receive_once_freed(caller, edit stream, request, body, id, begun),
   ) catch e {
     fail if e.log_tag() == "lapsed" { abandoned() } else { e }
   }
@@ -169,41 +169,51 @@ fn try_to_begin(
   file
 }
 
-// Removed files and abandoned attempts stop counting at once, and take a while to leave the disk.
+// A disk that gains no room for this long really is full.
 const time_to_free_room = 30s
 
-// Waits for that before it lets a full disk refuse the upload.
+// By this time, downloads and abandoned attempts have let go of their bytes.
+const time_to_start_freeing = 7s
+
+// Waits for removed bytes to leave the disk before it lets them refuse the upload.
 fn receive_once_freed(
   caller: SignedIn<Text>,
   edit out: http.Stream,
   request: Request,
+  body: BodySize,
   id: Str,
   begun: File,
 ) {
-  give_up_at = Clock.monotonic() + time_to_free_room
+  var wait = disk.Wait()
 
-  // `receive` would start reading a chunked body whatever its size, and it can't be read twice.
-  while not begun.is_stored() and disk_lacks(begun.size) and pause_before(give_up_at) {}
+  // A body can't be read twice, so it mustn't run out of room partway. `receive` would start on a
+  // chunked one whatever its size, and doesn't allow for other uploads.
+  if not begun.is_stored() {
+    margin = if body.content_length is none { disk.bytes_kept_for_store() } else { 0 }
+    wait.for_room(begun.size + margin, time_to_free_room)
 
-  // It also keeps back some room for the store, and only it knows how much.
+    // Some of their bytes may be written already, so this much room may never come.
+    all_uploads = database.state().bytes_uploading()
+    if all_uploads > begun.size {
+      wait.for_room(all_uploads + disk.bytes_kept_for_store(), time_to_start_freeing)
+    }
+  }
+
   loop {
     return receive(caller, edit out, request, id, begun) catch e {
-      if e.status == 507 and is_body_unread(out) and pause_before(give_up_at) { continue }
+      if is_body_unread(out)
+          and (is_behind_with_freeing(e) or e.status == 507 and wait.pause(time_to_free_room)) {
+        continue
+      }
+
       fail e
     }
   }
 }
 
-// Returns false if it's time to give up, or the request was canceled.
-fn pause_before(give_up_at: MonotonicTime) -> Bool {
-  Clock.monotonic() < give_up_at and tasks.sleep(200ms) is :woke
-}
-
-// If the disk can't say, that's left to `receive`.
-fn disk_lacks(bytes: Int) -> Bool {
-  FileInfo.disk_space("{database.upload_folder().path}/blobs") is :ok(space)
-    and space.total > 0
-    and space.available < bytes
+// `receive` waits 20 s for the owner's removed files to be freed, and then gives up.
+fn is_behind_with_freeing(e: error.Error) -> Bool {
+  "{e.reason}" == "this owner's old files are still being freed" and not tasks.is_canceled()
 }
 
 fn is_body_unread(out: http.Stream) -> Bool {

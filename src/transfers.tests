@@ -319,6 +319,16 @@ fn send_large(member: TestClient, id: Str, is_chunked: Bool, size: Size = large_
     body = "{size.hex(1)}\r\n{body}\r\n0\r\n\r\n"
   }
 
+  // A scene's connection gives up on a write that's blocked for long, so a long wait needs this.
+  if head.contains("expect: 100-continue") {
+    answer = scenarios.write_bytes_until(id, head, 10m, got => got.bytes().contains("\r\n\r\n"))
+    if not answer.bytes().starts_with("HTTP/1.1 100") {
+      return answer.bytes().cut('\r').0.utf8_lossy()
+    }
+
+    head = ""
+  }
+
   reply = scenarios.write_bytes_until(id, head + body, 10m, got => got.bytes().contains("}"))
   scenarios.close(id)
   reply.bytes().cut('\r').0.utf8_lossy()
@@ -405,17 +415,18 @@ test "an upload waits for as long as removed files are being freed, whoever's th
   with_server(() => {
     (boss, ann) = (log_in("boss"), new_member("ann"))
     _ = resize(boss, large_size)
-    for _ in 0..400 {
-      _ = store(if is_own { ann } else { boss }, large_size / 400, days: 1)
+    for _ in 0..800 {
+      _ = store(if is_own { ann } else { boss }, large_size / 800, days: 1)
     }
 
     move_clock(48h)
 
     // Most of this is kept back for the store, which has grown.
-    set_free_bytes(large_size * 3 / 4)
+    set_free_bytes(large_size * 7 / 8)
     id = ask(ann, large_size, days: 1).text_at("id")
-    scenarios.set_disk_fault(:slow(10s))
-    expect send_large(ann, id, is_chunked) == "HTTP/1.1 200 OK"
+    scenarios.set_disk_fault(:slow(3s))
+    expect send_large(ann.with_header("expect", "100-continue"), id, is_chunked)
+      == "HTTP/1.1 200 OK"
   })
 }
 
