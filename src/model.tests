@@ -158,15 +158,25 @@ fn Model.upload(edit self, edit rng: random.Rng, member: TestClient, id: Str) {
   }
 }
 
-fn Model.download(edit self, member: TestClient, id: Str) {
-  reply = member.get("/files/{id}/content")
+// Half of the downloads ask for the bytes from one of the first few on.
+fn Model.download(edit self, edit rng: random.Rng, member: TestClient, id: Str) {
+  first: Int? = if rng.below(2) == 0 { rng.below(3) } else { none }
+  client = if first is some(byte) { member.with_header("range", "bytes={byte}-") } else { member }
+  reply = client.get("/files/{id}/content")
   at = @files.find_where(file => file.id == id and file.stage == :stored) else {
     expect reply.status() == 404
     return
   }
 
-  expect reply.body == @files[at].contents()
-  @files[at].download_days.push(@today())
+  from = first else 0
+  if from >= @files[at].size {
+    expect reply.status() == 416
+    return
+  }
+
+  expect reply.status() == if first is none { 200 } else { 206 }
+  expect reply.body == @files[at].contents()[from..]
+  if from == 0 { @files[at].download_days.push(@today()) }
 }
 
 fn Model.delete(edit self, member: TestClient, id: Str) {
@@ -242,7 +252,7 @@ fn Model.take_step(edit self, edit rng: random.Rng, admin: TestClient, members: 
     // An hour is between two and three ticks, and a day is just under 58.
     12..=14 => @pass_time(1 + rng.below(3), is_server_down: false)
     15..=18 => @pass_time(30 + rng.below(140), is_server_down: rng.below(8) == 0)
-    19..=21 => @download(anyone, @pick_id(edit rng))
+    19..=21 => @download(edit rng, anyone, @pick_id(edit rng))
     22..=23 => @reserve(admin, 20 + rng.below(70), @today() + rng.below(7), 1 + rng.below(5))
     24 => {
       id = @pick_id(edit rng)
