@@ -1,20 +1,10 @@
 # Notes
 
 ## Open questions
-- **Should lingering files go before any bytes arrive?** They go as an upload begins. So a member
-  can remove them all by beginning a large upload and sending nothing. The alternative is to remove
-  them as the bytes come, which would let an upload fail halfway for lack of room.
-- **Should one member's share be limited?** One may take all the free room for ten years, and nobody
-  can take it back, even after removing the member. SPEC.md lets only an owner end a guarantee.
-- **Who may use a reservation?** SPEC.md doesn't say how a flood gets its room. Here any member may
-  name a reservation while it's open, and an upload that names none is kept out of it.
-- **Who may upload and download?** Sales exports seem confidential, so the administrator makes each
-  account, and a download needs both an account and the file's id. There are no public links.
-- **What's a recent download?** One that was counted today or in the six days before. The owner's
-  count too, so an owner can keep a file lingering by downloading it.
-- **What may members learn of each other's files?** The forecast, offers and the queue let them work
-  out a file's size, its last day and its rank, but not its id, name, contents or owner.
-- **Whose day is it?** UTC's. A guarantee lasts to the end of its last day.
+- **Should a file take some least amount of the capacity?** Any number may linger, and the capacity
+  counts only their bytes. But each also takes a block of the disk and a row in memory, so millions
+  of tiny ones could fill either while the capacity has room. Uploads would then get 507, against
+  rule 7, until the capacity is lowered or files are deleted.
 
 ## Rules that must always hold
 1. My file isn't removed or changed before its guaranteed date has ended, unless I delete it.
@@ -32,6 +22,12 @@
 9. Resuming a download doesn't count it again.
 
 ## Other rules
+- Days are UTC's, and a guarantee lasts to the end of its last day.
+- The administrator makes each account, and a download needs both an account and the file's id.
+- A member's share of the room has no limit, and any member may name an open reservation. An upload
+  that names none is kept out of it.
+- Members may work out the sizes, last days and ranks of others' files, but not their ids, names,
+  contents or owners.
 - If only today fits, the offer is for the rest of today.
 - An offer isn't a file yet. It lapses at its `upload_by`, which is never after its guarantee ends.
 - A failed upload can be sent again, from the start and by the same deadline. A later attempt takes
@@ -41,13 +37,15 @@
   it. The reservation gets the room back when the file is deleted or its guarantee ends.
 - Canceling a reservation or removing a member ends no guarantee. An administrator can't delete
   another member's file.
-- Lingering files may sit in room that's reserved or offered. They go when an upload that needs the
-  room begins, even if it then fails, or when the capacity is lowered.
+- Lingering files may sit in room that's reserved or offered. They go as an upload that needs the
+  room begins, before any bytes arrive and even if it then fails, or when the capacity is lowered.
+- A download is recent if it was counted today or in the six days before. The owner's count too.
 - They go strictly in the queue's order, even where a later, larger file would have been enough.
   Among ties, the guarantee that ended first goes first.
 - An upload that the disk itself has no room for waits while removed bytes are being freed. After
   30 s in which no room is gained, it gets 507 `full`, and can be sent again. If the disk has room
   for it but not for all the uploads under way, it waits 7 s in that way, and then goes ahead.
+- An upload also waits for its owner's removed files to be freed, for up to its deadline.
 - An upload that's refused for its headers hasn't begun, so it removes no file and takes over from
   no other attempt. The body has to be the whole file, and not a form, a part or an encoding of it.
 - A capacity that would remove over 1,000 files at once gets 409 `too_steep`. Lower it in steps.

@@ -11,8 +11,8 @@ Afterward a file lingers until its room is needed, and the least downloaded per 
 
 It listens on `HOST` and `PORT` (127.0.0.1:8080), and keeps everything in the folder `DATA` (data).
 Its capacity is 0 until the administrator sets it. Set it somewhat below what the disk holds: it
-counts only files' bytes. A removed file's take a moment to be freed, and its downloads and
-abandoned attempts at an upload can keep theirs for up to 5 s.
+counts only files' bytes. A removed file's take a moment to be freed, once its downloads have been
+broken off, and each abandoned attempt at an upload keeps its own for up to 5 s.
 
     api=127.0.0.1:8080
     log_in() { curl -s $api/login --json "$1" | jq -r '"Authorization: Bearer " + .token'; }
@@ -35,6 +35,9 @@ abandoned attempts at an upload can keep theirs for up to 5 s.
     printf north,12345 | curl -H "$ann" $api/files/$id/content -T -
     curl -H "$ann" $api/files/$id/content
 
+    # This saves it, and goes on from where it stopped if it's run again.
+    curl -f -H "$ann" $api/files/$id/content -C - -o sales.csv
+
 ## The API
 
 Sizes are in bytes. Days are UTC dates, and a range includes both ends.
@@ -43,7 +46,7 @@ Sizes are in bytes. Days are UTC dates, and a range includes both ends.
 |-|-|
 | `POST /files` `{name, size, days, reservation?}` | Offers a lifetime, and holds its room. `guaranteed_through` is today plus `days`, or else earlier, and then `first_unfit_day` is the day after it |
 | `PUT /files/:id/content` | Takes up the offer. The body has to be `size` bytes, begin within an hour, and end within a day of beginning. `upload_by` is the deadline that applies now |
-| `GET /files/:id/content` | Downloads anyone's file. To resume, send `Range`, as `curl -C -` and `wget -c` do |
+| `GET /files/:id/content` | Downloads anyone's file. To resume, send `Range`, as `curl -C -` and `wget -c` do. It's broken off if the file is removed |
 | `GET /files?from&limit`, `GET /files/:id` | Your files, whose `status` is `offered`, `uploading`, `guaranteed` or `lingering`. Pass a page's `next` as `from` |
 | `DELETE /files/:id` | Deletes your file, or declines your offer |
 | `GET /next-to-go?limit` | Your lingering files, first to go first, with each one's `position` among everyone's. A file goes as soon as uploads of more than its `headroom` bytes have begun |
@@ -105,15 +108,17 @@ different secrets and comparing what others are sent.
 **Checked at each change,** which is refused otherwise: that the files on disk fit, and that no
 offer takes a member over 10,000 offers, uploads and guaranteed files.
 
-**Only tested,** besides those: the forecast, the deadlines on offers, who can download what, and
-that a refused reservation or capacity names the *first* day that wouldn't fit. The proofs count the
-sizes in files' records, so everything about the real disk is only tested too: that an upload waits
-for removed bytes to be freed, and that files and offers survive crashes, disk faults and
-simultaneous callers.
+**Only tested,** besides those: the forecast, the deadlines on offers, who can download what, which
+bytes a range gets, which files count toward the 10,000, and that a refused reservation or capacity
+names the *first* day that wouldn't fit. The proofs count the sizes in files' records, so everything
+about the real disk is only tested too: that just a removed file's downloads are broken off or get
+404, that an upload waits for removed bytes to be freed, and that files and offers survive crashes,
+disk faults and simultaneous callers.
 
-Generated weeks with two members, failed uploads and restarts are compared with a plain model. Three
-overlapping uploads are tried in every order of their changes, and test/huge_file.sh passes 2 GiB
-through the built server.
+Generated weeks with two members, failed uploads, ranges and restarts are compared with a plain
+model. Three overlapping uploads are tried in every order of their changes. On the built server,
+test/huge_file.sh uploads, resumes and breaks off 2 GiB, and test/deletion_race.sh races 3,600
+downloads with deletions.
 
 ## The code
 
