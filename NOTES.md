@@ -1,6 +1,11 @@
 # Notes
 
 ## Open questions
+- **May the server use `server/blobs`, so that a plain `Range` resumes a download?** You asked for
+  that, and it isn't done. The kit's calls that send a stored upload ignore a `Range` that comes
+  without the ETag, and how the bytes lie on the disk is private. `blobs.send_with_headers` does
+  the job, but `grade notes` says that its module isn't part of this kit. So a bare `curl -C -` or
+  `wget -c` is answered 200, and counts. README.md has a command that resumes.
 - **Should a file take some least amount of the capacity?** Any number may linger, and the capacity
   counts only their bytes. But each also takes a block of the disk and a row in memory, so millions
   of tiny ones could fill either while the capacity has room. Uploads would then get 507, against
@@ -58,7 +63,8 @@
   count can't be saved, the download goes ahead.
 - A download whose file goes before it's answered gets 404. One of a stored file that can't be read
   gets 503.
-- A request for several ranges gets the whole file.
+- A range is served only if `If-Range` or `If-Match` names the file's ETag. Otherwise, and for
+  several ranges, the whole file is sent.
 - A clock that's set back revives guarantees, and they're honored. Their days may then be over
   capacity, so an upload that was already offered can get 409 `room_in_use`.
 - A file has 1 byte to 1 PiB, a name of up to 255 bytes, and a requested lifetime of 1 to 3,650

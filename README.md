@@ -35,8 +35,9 @@ broken off, and each abandoned attempt at an upload keeps its own for up to 5 s.
     printf north,12345 | curl -H "$ann" $api/files/$id/content -T -
     curl -H "$ann" $api/files/$id/content
 
-    # This saves it, and goes on from where it stopped if it's run again.
-    curl -f -H "$ann" $api/files/$id/content -C - -o sales.csv
+    # These save it, or resume a copy that was broken off. Asking for the ETag isn't a download.
+    tag=$(curl -fs -H "$ann" -H 'If-None-Match: *' $api/files/$id/content -w '%header{etag}')
+    curl -f -H "$ann" -H "If-Range: $tag" $api/files/$id/content -C - -o sales.csv
 
 ## The API
 
@@ -46,7 +47,7 @@ Sizes are in bytes. Days are UTC dates, and a range includes both ends.
 |-|-|
 | `POST /files` `{name, size, days, reservation?}` | Offers a lifetime, and holds its room. `guaranteed_through` is today plus `days`, or else earlier, and then `first_unfit_day` is the day after it |
 | `PUT /files/:id/content` | Takes up the offer. The body has to be `size` bytes, begin within an hour, and end within a day of beginning. `upload_by` is the deadline that applies now |
-| `GET /files/:id/content` | Downloads anyone's file. To resume, send `Range`, as `curl -C -` and `wget -c` do. It's broken off if the file is removed |
+| `GET /files/:id/content` | Downloads anyone's file. To resume, send `Range` along with the ETag in `If-Range`, as above. It's broken off if the file is removed |
 | `GET /files?from&limit`, `GET /files/:id` | Your files, whose `status` is `offered`, `uploading`, `guaranteed` or `lingering`. Pass a page's `next` as `from` |
 | `DELETE /files/:id` | Deletes your file, or declines your offer |
 | `GET /next-to-go?limit` | Your lingering files, first to go first, with each one's `position` among everyone's. A file goes as soon as uploads of more than its `headroom` bytes have begun |
@@ -97,8 +98,8 @@ the caller and the time, and sending the reply are only tested.
 - A download that's counted is recent on that day and the six after.
 
 The amount of empty room, the order of ties, that no file is queued twice, and that the removals
-free enough room are only tested. So are which downloads count, saving their counts, and that an
-upload that's refused for its headers removes nothing.
+free enough room are only tested. So are which downloads count, saving their counts or taking one
+back, and that an upload that's refused for its headers removes nothing.
 
 **Proved of privacy:** `GET /files` and `GET /next-to-go` list only your own files, and the lookup
 behind showing, uploading and deleting one finds only your own. That nothing else in a reply gives

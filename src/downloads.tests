@@ -2,7 +2,7 @@
 import tasks
 import server/scenarios { move_clock, TestClient, wait }
 import ./scenes {
-  ask, has_first_byte, log_in, new_member, raw_head, resize, send, store, with_server,
+  ask, has_first_byte, log_in, new_member, raw_head, resize, resuming, send, store, with_server,
 }
 
 with scenarios
@@ -134,7 +134,7 @@ fn store_text(owner: TestClient, contents: Str) -> Text {
   id
 }
 
-test "a range needs no If-Range, and counts only from the first byte" {
+test "a range counts only from the first byte" {
   with_server(() => {
     (ann, bob, contents) = (new_member("ann"), new_member("bob"), hundred_bytes())
     _ = resize(log_in("boss"), 1_000)
@@ -150,7 +150,7 @@ test "a range needs no If-Range, and counts only from the first byte" {
       ("-500", 0, 2),
     ]
     for (range, first, count) in cases {
-      reply = bob.with_header("range", "bytes={range}").get(path)
+      reply = resuming(bob, path).with_header("range", "bytes={range}").get(path)
       if first is some(at) {
         expect reply.status() == 206 and reply.body == contents[at..]
         expect reply.header("content-range") == "bytes {at}-99/100"
@@ -189,7 +189,7 @@ fn many_ranges() -> List<Text> {
   ends.flat_map(first => ends.map(last => "bytes={first}-{last}")) + odd
 }
 
-test "any range is answered as with a matching If-Range, with the bytes that its reply names" {
+test "any range gets the bytes that its reply names, or without If-Range the whole file" {
   with_server(() => {
     (ann, contents) = (new_member("ann"), hundred_bytes())
     id = store_text(ann, contents)
@@ -200,17 +200,19 @@ test "any range is answered as with a matching If-Range, with the bytes that its
     for range in many_ranges() {
       asking = ann.with_header("range", range)
       (plain, guarded) = (asking.get(path), asking.with_header("if-range", tag).get(path))
-      expect (range, plain.status(), plain.body) == (range, guarded.status(), guarded.body)
-      if plain.status() == 200 { expect plain.body == contents }
-      if plain.status() == 206 {
-        span = plain.header("content-range")
-        first = span.trim_prefix("bytes ").cut('-').0.to_int() else panic("it's a number")
-        end = first + plain.body.size
-        expect span == "bytes {first}-{end - 1}/100" and span == guarded.header("content-range")
-        expect plain.body == contents[first..end]
+      expect (range, plain.status(), plain.body) == (range, 200, contents)
+      match guarded.status() {
+        200 => expect guarded.body == contents
+        206 => {
+          span = guarded.header("content-range")
+          first = span.trim_prefix("bytes ").cut('-').0.to_int() else panic("it's a number")
+          end = first + guarded.body.size
+          expect span == "bytes {first}-{end - 1}/100" and guarded.body == contents[first..end]
+        }
+        else => expect guarded.status() == 416
       }
 
-      if has_first_byte(plain) { count += 2 }
+      count += if has_first_byte(guarded) { 2 } else { 1 }
       expect (range, recent_downloads(ann, id)) == (range, count)
     }
   })
@@ -242,6 +244,8 @@ test "a stored file that can't be read is a server error, and doesn't count" {
   with_server(() => {
     ann = new_member("ann")
     id = store_text(ann, "north,12345")
+    ranged = resuming(ann, "/files/{id}/content").with_header("range", "bytes=0-0")
+    expect ann.get("/files/{id}/content").status() == 200
     scenarios.main_host().edit_disk(disk => {
       path = disk.files.keys().first_where(each => disk.files[each].contains("north,12345"))
         else panic("it's on the disk")
@@ -252,12 +256,9 @@ test "a stored file that can't be read is a server error, and doesn't count" {
       }
     })
 
-    for client in [ann, ann.with_header("range", "bytes=0-0")] {
-      expect client.get("/files/{id}/content").status() == 503
-    }
+    for client in [ann, ranged] { expect client.get("/files/{id}/content").status() == 503 }
 
-    wait(1s)
-    expect recent_downloads(ann, id) == 0
+    expect recent_downloads(ann, id) == 1
   })
 }
 
@@ -294,7 +295,7 @@ test "whatever removes its file and whenever, a download gets its usual answer o
     tag = boss.get(path).header("etag")
     clients = [
       boss,
-      boss.with_header("range", "bytes=9-"),
+      boss.with_header("if-range", tag).with_header("range", "bytes=9-"),
       boss.with_header("if-match", tag),
       boss.with_header("if-none-match", tag),
     ]

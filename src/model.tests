@@ -4,7 +4,7 @@ import json
 import random
 import time { Date }
 import server/scenarios { Reply, TestClient }
-import ./scenes { ask, log_in, new_member, raw_head, resize, send, with_server }
+import ./scenes { ask, log_in, new_member, raw_head, resize, resuming, send, with_server }
 
 with scenarios
 
@@ -160,12 +160,16 @@ fn Model.upload(edit self, edit rng: random.Rng, member: TestClient, id: Str) {
 
 // Half of the downloads ask for the bytes from one of the first few on.
 fn Model.download(edit self, edit rng: random.Rng, member: TestClient, id: Str) {
-  first: Int? = if rng.below(2) == 0 { rng.below(3) } else { none }
-  client = if first is some(byte) { member.with_header("range", "bytes={byte}-") } else { member }
-  reply = client.get("/files/{id}/content")
+  path = "/files/{id}/content"
   at = @files.find_where(file => file.id == id and file.stage == :stored) else {
-    expect reply.status() == 404
+    expect member.get(path).status() == 404
     return
+  }
+
+  first: Int? = if rng.below(2) == 0 { rng.below(3) } else { none }
+  reply = match first {
+    some(byte) => resuming(member, path).with_header("range", "bytes={byte}-").get(path)
+    none => member.get(path)
   }
 
   from = first else 0

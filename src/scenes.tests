@@ -62,6 +62,11 @@ pub fn store(member: TestClient, size: Int, days: Int) -> Text {
   id
 }
 
+// Sends the file's ETag in If-Range, having got it as README.md does.
+pub fn resuming(member: TestClient, path: Str) -> TestClient {
+  member.with_header("if-range", member.with_header("if-none-match", "*").get(path).header("etag"))
+}
+
 // Whether a download that got this reply should count.
 pub fn has_first_byte(reply: Reply) -> Bool {
   reply.status() == 200

@@ -124,6 +124,10 @@ pub fn State.count_download(edit self, id: Str, today: Date) {
   @downloads.put(id, tally)
 }
 
+pub fn State.take_back_download(edit self, id: Str, day: Date) {
+  _ = @downloads.update(id, tally => tally.remove_one(day))
+}
+
 pub fn State.recent_downloads(self, id: Str, today: Date) -> Size {
   @downloads.get(id)?.recent(today) else 0
 }

@@ -35,6 +35,13 @@ pub fn Tally.add_one(edit self, today: Date) {
   }
 }
 
+// Undoes an `add_one` of that day, unless it has since been dropped as too old.
+pub fn Tally.remove_one(edit self, day: Date) {
+  if @days.find_where(entry => entry.day == day and entry.count > 0) is some(at) {
+    @days[at].count -= 1
+  }
+}
+
 pub fn Tally.recent(self, today: Date) -> Size {
   claim result == in_last_week(self, today)
 

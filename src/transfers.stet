@@ -2,9 +2,8 @@
 import error
 import logging
 import tasks
-import time
+import time { Date }
 import server/attachments
-import server/blobs
 import server/http { ConditionalResult, Request, SignedIn }
 import server/rules
 import server/saved_state { Tx }
@@ -268,27 +267,28 @@ fn download(caller: SignedIn<Text>, edit out: http.Stream, id: Str, request: Req
 fn send_and_count(caller: SignedIn<Text>, edit out: http.Stream, id: Str, request: Request) {
   (name, contents) = access.shared_file(database.state(), id)
 
-  // A long download should protect its file from the start, so it's counted now if it's sure to
-  // count. Otherwise only the reply's status can tell.
+  // A long download should protect its file from the start, so it's counted now unless its headers
+  // leave a doubt. The reply's status has the last word, since the file may be unreadable.
   answers = possible_answers(request, contents.blob.size)
-  is_counted = answers.all(counts_as_download) and is_readable(contents)
-  if is_counted { count_download(caller, id) }
+  count: CountAttempt = if answers.all(counts_as_download) {
+    count_download(caller, id)
+  } else {
+    :not_tried
+  }
 
-  // An id's bytes never change, so a range needs no If-Range.
-  head = http.user_file_download("application/octet-stream", name, [])
-    .header("cache-control", "private, no-store")
-  blobs.send_with_headers(
+  attachments.send(
     request,
     database.upload_folder(),
-    contents.blob,
-    head,
+    contents,
+    "application/octet-stream",
+    name,
     edit out,
   ) catch e {
-    if not is_counted { count_by_status(caller, id, answers, out.status()) }
+    settle_count(caller, id, count, answers, out.status())
     fail e
   }
 
-  if not is_counted { count_by_status(caller, id, answers, out.status()) }
+  settle_count(caller, id, count, answers, out.status())
 }
 
 // The library doesn't tell a file's ETag, but each is this long without its quotes.
@@ -296,40 +296,59 @@ const tag_size = 24
 
 // The answer if the file's ETag is none of those that the request names, and if it's each of them.
 fn possible_answers(request: Request, size: Int) -> List<ConditionalResult> {
-  var tags: List<Text?> = [none]
+  // `attachments.send` serves a range only if the ETag is named. With no size, a range is ignored.
+  var versions: List<http.Version> = [http.Version {}]
   for value in [
     request.header("if-match"),
     request.header("if-none-match"),
     request.header("if-range"),
   ] {
-    for part in (value else "").split('"') {
-      if part.size == tag_size { tags.push(part) }
+    for tag in (value else "").split('"') {
+      if tag.size == tag_size { versions.push(http.Version { tag, size }) }
     }
   }
 
-  tags.map(tag => request.check_preconditions(http.Version { tag, size }))
+  versions.map(version => request.check_preconditions(version))
 }
 
 // Only an answer with the first byte does, so that resuming a download adds nothing.
 fn counts_as_download(answer: ConditionalResult) -> Bool { answer is :full | :partial(0, _) }
 
-// If it isn't, sending it will say why.
-fn is_readable(contents: attachments.File) -> Bool {
-  blobs.read(database.upload_folder(), contents.blob, 0, 1, _ => {}) catch _ { return false }
-  true
-}
+type CountAttempt = not_tried | failed | counted_on(Date)
 
-fn count_by_status(caller: SignedIn<Text>, id: Str, answers: [ConditionalResult], status: u16) {
-  if answers.any(answer => answer.status() == status and counts_as_download(answer)) {
-    tasks.uncanceled(5s, () => count_download(caller, id))  // The client may have hung up by now.
-  }
+fn settle_count(
+  caller: SignedIn<Text>,
+  id: Str,
+  early: CountAttempt,
+  answers: [ConditionalResult],
+  status: u16,
+) {
+  counts = answers.any(answer => answer.status() == status and counts_as_download(answer))
+
+  // The client may have hung up by now.
+  tasks.uncanceled(5s, () => match early {
+    :not_tried if counts => _ = count_download(caller, id)
+    :counted_on(day) if not counts => take_back_download(caller, id, day)
+    else => {}
+  })
 }
 
 // A file has to stay readable when nothing can be saved, as on a full disk.
-fn count_download(caller: SignedIn<Text>, id: Str) {
-  database.change(caller, (state, tx) => {
-    if state.files.has(id) { state.count_download(id, time.date(tx.now)) }
+fn count_download(caller: SignedIn<Text>, id: Str) -> CountAttempt {
+  day = database.change(caller, (state, tx) => {
+    today = time.date(tx.now)
+    if state.files.has(id) { state.count_download(id, today) }
+    today
   }) catch e {
     logging.warn("a download wasn't counted", [("reason", "{e}")])
+    return :failed
+  }
+
+  :counted_on(day)
+}
+
+fn take_back_download(caller: SignedIn<Text>, id: Str, day: Date) {
+  database.change(caller, (state, _) => state.take_back_download(id, day)) catch e {
+    logging.warn("a download that failed was counted", [("reason", "{e}")])
   }
 }

@@ -198,10 +198,13 @@ test "a download counts only if the file is sent, and it isn't being resumed" {
       ([("if-match", tag), ("if-none-match", tag)], 304, 0),
       ([("if-modified-since", far_off)], 200, 1),
       ([("if-unmodified-since", long_ago)], 200, 1),
-      ([("range", "bytes=3-")], 206, 0),
-      ([("range", "bytes=9-")], 416, 0),
+      ([("range", "bytes=3-")], 200, 1),
+      ([("range", "bytes=9-")], 200, 1),
       ([("range", "bytes=3-"), ("if-range", tag)], 206, 0),
       ([("range", "bytes=9-"), ("if-range", tag)], 416, 0),
+      ([("range", "bytes=0-"), ("if-match", tag)], 206, 1),
+      ([("range", "bytes=3-"), ("if-match", tag)], 206, 0),
+      ([("range", "bytes=3-"), ("if-match", "*")], 200, 1),
       ([("range", "bytes=3-"), ("if-range", `"other"`)], 200, 1),
     ]
 

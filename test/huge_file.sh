@@ -51,9 +51,10 @@ kill -9 "$server"
 wait "$server" || true
 start
 
-# A download is cut off partway and resumed, and counts once.
+# A download is cut off partway and resumed as README.md says, and counts once.
 call "/files/$huge/content" 2>/dev/null | head -c 1000000 > start.csv
-call "/files/$huge/content" -C 1000000 | cat start.csv - | cmp - export.csv
+tag=$(call "/files/$huge/content" -H 'If-None-Match: *' -w '%header{etag}')
+call "/files/$huge/content" -H "If-Range: $tag" -C 1000000 | cat start.csv - | cmp - export.csv
 expect "the count" "$(call "/files/$huge" | grep -o '"recent_downloads":[0-9]*' | cut -d: -f2)" 1
 
 # This one stalls after its first byte, and the file is deleted.
