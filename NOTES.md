@@ -1,18 +1,11 @@
 # Notes
 
 ## Open questions
-- **May the server use `server/blobs`, so that a plain `Range` resumes a download?** You asked for
-  that, and it isn't done. The kit's calls that send a stored upload ignore a `Range` that comes
-  without the ETag, and how the bytes lie on the disk is private. `blobs.send_with_headers` does
-  the job, but `grade notes` says that its module isn't part of this kit. So a bare `curl -C -` or
-  `wget -c` is answered 200, and counts. README.md has a command that resumes.
-- **Should a file take some least amount of the capacity?** Any number may linger, and the capacity
-  counts only their bytes. But each also takes a block of the disk and a row in memory, so millions
-  of tiny ones could fill either while the capacity has room. Uploads would then get 507, against
-  rule 7, until the capacity is lowered or files are deleted.
+None.
 
 ## Rules that must always hold
-1. My file isn't removed or changed before its guaranteed date has ended, unless I delete it.
+1. My file isn't removed or changed before its guaranteed date has ended, unless I delete it. Only
+   I can move that date later, and name a reservation in doing so. Nothing else about it changes.
 2. Guarantees and reservations together never exceed capacity on any day.
 3. I'm offered the longest lifetime that fits, up to what I asked for. If it's shorter, I'm told
    the first day that wouldn't fit.
@@ -25,6 +18,10 @@
 8. A download that ends normally has exactly the bytes that I asked for, and one of a file that's
    still there is never broken off to make room.
 9. Resuming a download doesn't count it again.
+10. Asking for more never leaves me with less: once I'm told a date, it never moves earlier, and the
+    file stays through it unless I delete it.
+11. An extension is the longest that fits, and never takes room that's guaranteed or offered to
+    another file, or held by a reservation that the file doesn't name.
 
 ## Other rules
 - Days are UTC's, and a guarantee lasts to the end of its last day.
@@ -37,9 +34,22 @@
 - An offer isn't a file yet. It lapses at its `upload_by`, which is never after its guarantee ends.
 - A failed upload can be sent again, from the start and by the same deadline. A later attempt takes
   over from an earlier one, which gets 409 `abandoned` within 5 s. An uploaded file can't be
-  replaced, and its guarantee can't be extended.
+  replaced.
 - A file that names a reservation counts inside it, and uses free room for any bytes or days beyond
   it. The reservation gets the room back when the file is deleted or its guarantee ends.
+- An extension counts its days from today, and takes effect at once. An offer or an upload under way
+  gets 409 `not_uploaded`. Extending removes no file, breaks off no download, and isn't one.
+- A file that's already guaranteed through the day asked for gets 200 with its date as it is. So
+  does a guaranteed one that can't gain a day, with the next day as `first_unfit_day`. A request
+  that's refused or gains no day changes nothing, not even the file's reservation.
+- A lingering file can be guaranteed again, from today, even if only today fits, and then leaves the
+  queue. If today doesn't fit, it gets 409 `no_room` and keeps its place. Room that's offered or
+  reserved isn't free just because the file is lying in it.
+- An extended file keeps its reservation, even one that has ended, unless the request names another.
+  It then draws on that one from today on, and gives back the free room that it no longer needs.
+- A reservation that an extension names has to be open today, with an offer's refusals. After those,
+  a file whose own reservation hasn't ended or been canceled gets 409 `already_reserved` for naming
+  another, even if it's lingering. These refusals apply even if no day would be gained.
 - Canceling a reservation or removing a member ends no guarantee. An administrator can't delete
   another member's file.
 - Lingering files may sit in room that's reserved or offered. They go as an upload that needs the
@@ -64,11 +74,16 @@
 - A download whose file goes before it's answered gets 404. One of a stored file that can't be read
   gets 503.
 - A range is served only if `If-Range` or `If-Match` names the file's ETag. Otherwise, and for
-  several ranges, the whole file is sent.
+  several ranges, the whole file is sent. The owner has decided that a plain `Range` stays so, and
+  that README.md's command is the way to resume.
+- A file takes only its own bytes of the capacity, however tiny it is. The owner has decided that,
+  though very many tiny files can fill the disk or memory first, and uploads then get 507.
 - A clock that's set back revives guarantees, and they're honored. Their days may then be over
-  capacity, so an upload that was already offered can get 409 `room_in_use`.
+  capacity, so an upload that was already offered can get 409 `room_in_use`. An extension needs
+  room only on the days that it adds.
 - A file has 1 byte to 1 PiB, a name of up to 255 bytes, and a requested lifetime of 1 to 3,650
   days. 100 reservations may be open or to come.
 - A member may have 10,000 offers, uploads under way and guaranteed files, and another offer gets
-  409. Lingering files don't count, however many there are, and none goes to make way under that
-  limit.
+  409. So does guaranteeing a lingering file again, but a file that's still guaranteed can be
+  extended. Lingering files don't count, however many there are, and none goes to make way under
+  that limit.

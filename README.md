@@ -12,7 +12,9 @@ Afterward a file lingers until its room is needed, and the least downloaded per 
 It listens on `HOST` and `PORT` (127.0.0.1:8080), and keeps everything in the folder `DATA` (data).
 Its capacity is 0 until the administrator sets it. Set it somewhat below what the disk holds: it
 counts only files' bytes. A removed file's take a moment to be freed, once its downloads have been
-broken off, and each abandoned attempt at an upload keeps its own for up to 5 s.
+broken off, and each abandoned attempt at an upload keeps its own for up to 5 s. Each file also
+takes a block of the disk and a row in memory, and any number may linger, so very many tiny files
+can fill the disk or memory before the capacity is reached.
 
     api=127.0.0.1:8080
     log_in() { curl -s $api/login --json "$1" | jq -r '"Authorization: Bearer " + .token'; }
