@@ -46,6 +46,11 @@ pub fn File.is_on_disk(self) -> Bool { @stage is not :offered(_) }
 
 pub fn File.lingers(self, today: Date) -> Bool { @is_on_disk() and @guaranteed_through < today }
 
+// The first day that an extension would add, or none if the calendar has no more.
+pub fn File.first_day_to_gain(self, today: Date) -> Date? {
+  if @guaranteed_through < today { today } else { @guaranteed_through.plus_days(1) }
+}
+
 // When its offer lapses, or none once it's stored.
 pub fn File.deadline(self) -> Moment? {
   match @stage {

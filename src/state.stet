@@ -67,6 +67,20 @@ fn State.promised_file_count(self, owner: Text, today: Date) -> Size {
   @files.all_by(it => it.owner_and_last_day).under(owner).from((owner, today.day_number())).count()
 }
 
+// A file may take up a reservation, but not leave one that could still be holding its room.
+pub fn State.may_draw_on(self, file: File, pool: Text, today: Date) -> Bool {
+  if pool == file.pool { return true }
+  @reservations.has(pool)
+    and not (@reservations.get(file.pool) is some(own) and today <= own.last_day)
+}
+
+// Whether `file` is `was` with a later date, and perhaps a reservation, and is otherwise the same.
+fn State.is_extension(self, was: File, file: File, today: Date) -> Bool {
+  was.guaranteed_through < file.guaranteed_through
+    and @may_draw_on(was, file.pool, today)
+    and file == File { ..was, guaranteed_through: file.guaranteed_through, pool: file.pool }
+}
+
 pub fn State.add_file(edit self, id: Text, take file: File) {
   claim every day: Int {
     @load(day)
@@ -144,10 +158,12 @@ pub State is saved_state.Stored {
     guarantees_stand = files.all_changes(before.files, (_, old_file, new_file) => {
       was = old_file else return true
       if not was.is_stored() or was.guaranteed_through < today { return true }
-      if new_file is some(file) { file == was } else { was.owner == tx.user_id }
+      file = new_file else return was.owner == tx.user_id
+      file == was or was.owner == tx.user_id and after.is_extension(was, file, today)
     })
 
-    kept_guarantees = tx.keeps_rule("only its owner ends a file's guarantee", guarantees_stand)
+    kept_guarantees =
+      tx.keeps_rule("only its owner ends or extends a file's guarantee", guarantees_stand)
     proved require kept_guarantees
 
     is_room_unchanged = capacity == before.capacity
@@ -171,11 +187,16 @@ pub State is saved_state.Stored {
       after.fits(max(today, reservation.first_day), reservation.last_day)
     })
 
-    guarantees_fit = files.all_new_values(
-      before.files,
-      file => (file.guaranteed_through, file.size, file.pool),
-      ((last_day, _, _)) => after.fits(today, last_day),
-    )
+    guarantees_fit = files.all_changes(before.files, (_, old_file, new_file) => {
+      file = new_file else return true
+      if old_file is some(was)
+          and was.size == file.size
+          and after.may_draw_on(was, file.pool, today) {
+        after.fits(was.first_day_to_gain(today) else return true, file.guaranteed_through)
+      } else {
+        after.fits(today, file.guaranteed_through)
+      }
+    })
 
     tx.guard_rule(
       "guarantees and reservations fit on every day",
@@ -184,10 +205,11 @@ pub State is saved_state.Stored {
 
     tx.guard_rule("the files fit on the disk", after.bytes_on_disk() <= capacity)
 
+    // A file begins to count when it's offered, and when it stops lingering.
     within_quota = files.all_new_values(
       before.files,
-      file => file.owner,
-      owner => after.promised_file_count(owner, today) <= max_files_per_member,
+      file => (file.owner, file.lingers(today)),
+      ((owner, _)) => after.promised_file_count(owner, today) <= max_files_per_member,
     )
 
     tx.guard_rule(

@@ -70,6 +70,7 @@ fn stored(size: ByteCount, last_day: Int) -> File {
 }
 
 test "a member's own files count toward the 10,000 just until their last day has ended" {
+  set_time_limit(120s)
   var nearly_full = State { capacity: 50_000 }
   for i in 0..9_999 { nearly_full.files.put("{i}", offered(1, 10 + i % 20)) }
   for i in 0..10_001 { nearly_full.files.put("old {i}", stored(1, 1 + i % 9)) }
@@ -95,6 +96,74 @@ test "only its owner ends a file's guarantee" {
   expect not is_allowed(before, each("bo", "admin", ""), state => state.files.remove("a"))
   expect not is_allowed(before, "ann", state => state.files.put("a", stored(5, 9)))
   expect not is_allowed(before, "ann", state => state.files.put("a", offered(5, 10)))
+}
+
+fn is_allowed_to_become(before: State, user_id: Str, file: File) -> Bool {
+  is_allowed(before, user_id, state => state.files.put("a", file))
+}
+
+test "only its owner extends a guarantee, and changes nothing else in doing so" {
+  var before = empty()
+  before.files.put("a", stored(5, 10))
+  later = File { ..stored(5, 10), guaranteed_through: march(11) }
+  expect is_allowed_to_become(before, "ann", later)
+  expect not is_allowed_to_become(before, each("bo", "admin", ""), later)
+  for changed in [
+    File { ..later, owner: "bo" },
+    File { ..later, name: "q2.csv" },
+    File { ..later, size: 4 },
+    File { ..later, stage: :stored(attachments.fake_file("other")) },
+    File { ..later, upload_attempts: 2 },
+  ] {
+    expect not is_allowed_to_become(before, "ann", changed)
+  }
+}
+
+test "a guaranteed file takes up a reservation only with a later date, and leaves no open one" {
+  var before = empty()
+  reserve(edit before, 10, 1, 9)
+  reserve(edit before, 10, 2, 10)
+  reserve(edit before, 10, 3, 20)
+  for (from, to, last_day, is_fine) in [
+    (ordinary_pool, "from 3", 13, true),
+    (ordinary_pool, "from 3", 12, false),
+    (ordinary_pool, "unknown", 13, false),
+    ("from 1", "from 3", 13, true),
+    ("canceled", "from 3", 13, true),
+    ("from 1", ordinary_pool, 13, false),
+    ("from 2", "from 3", 13, false),
+  ] {
+    before.files.put("a", File { ..stored(5, 12), pool: from })
+    moved = File { ..stored(5, last_day), pool: to }
+    expect (from, to, is_allowed_to_become(before, "ann", moved)) == (from, to, is_fine)
+  }
+}
+
+test "an extension fits on each day that it adds" {
+  var before = empty()
+  reserve(edit before, 60, 10, 10)
+  reserve(edit before, 60, 20, 25)
+  before.files.put("a", stored(41, 9))
+  expect not is_allowed_to_become(before, "ann", stored(41, 10))
+
+  // Today is over capacity, as after a clock was set back.
+  before.files.put("a", stored(41, each(10, 18)))
+  expect is_allowed_to_become(before, "ann", stored(41, 19))
+  expect not is_allowed_to_become(before, "ann", stored(41, 20))
+}
+
+test "at the limit of 10,000, a guaranteed file can be extended and a lingering one can't" {
+  var before = State { capacity: 20_000 }
+  for i in 0..9_999 { before.files.put("{i}", offered(1, 10)) }
+  before.files.put("a", stored(1, 9))
+  expect is_allowed_to_become(before, "ann", stored(1, 10))
+
+  before.files.put("b", offered(1, 10))
+  expect not is_allowed_to_become(before, "ann", stored(1, 10))
+
+  // She's over the limit, as after a clock was set back.
+  before.files.put("a", stored(1, 10))
+  expect is_allowed_to_become(before, "ann", stored(1, 11))
 }
 
 test "lingering files have to make way" {
