@@ -9,6 +9,7 @@ import server/http
 import server/members
 import server/saved_state
 import ./accounts
+import ./extensions
 import ./lingering
 import ./offers
 import ./owners
@@ -38,6 +39,7 @@ fn add_routes(edit router: http.Router<Text>) {
   accounts.add_routes(edit router)
   room.add_routes(edit router)
   offers.add_routes(edit router)
+  extensions.add_routes(edit router)
   transfers.add_routes(edit router)
   owners.add_routes(edit router)
   router.health("/healthz", () => true)

@@ -3,7 +3,7 @@ import json
 import server/access_test { Customer }
 import server/request_search
 import server/scenarios
-import ./scenes { ask, log_in, new_member, reserve, resize, send, store, with_server }
+import ./scenes { ask, extend, log_in, new_member, reserve, resize, send, store, with_server }
 
 with scenarios
 
@@ -22,6 +22,7 @@ fn set_up_customer(name: Str) -> Customer {
   id = ask(owner, size: name.size, days: 1).text_at("id")
   _ = send(owner, id, name)
   _ = owner.get("/files/{id}/content")
+  _ = extend(owner, id, days: 2)
 
   // Make a lingering file in the past, since moving forward would end the other member's offer.
   scenarios.move_clock(-48h)

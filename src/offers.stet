@@ -19,7 +19,7 @@ pub fn add_routes(edit router: http.Router<Text>) {
   })
 }
 
-type Days = Int where 1 <= it <= 3_650
+pub type Days = Int where 1 <= it <= 3_650
 data Wanted is Json { name: Name, size: ByteCount, days: Days, reservation: Text? }
 
 fn make_offer(caller: SignedIn<Text>, request: Request, wanted: Wanted) -> Response {
@@ -81,7 +81,7 @@ fn add_offer(edit state: State, id: Text, owner: Text, now: Moment, wanted: Want
   }
 
   today = time.date(now)
-  last_wanted = error.check_field("days", today.plus_days(wanted.days), "goes past the year 9999")
+  last_wanted = last_day_wanted(today, wanted.days)
   pool = pool_for(state, wanted.reservation, today)
   Lifetime { guaranteed_through, first_unfit_day } =
     try state.offer(pool, wanted.size, today, last_wanted)
@@ -89,6 +89,10 @@ fn add_offer(edit state: State, id: Text, owner: Text, now: Moment, wanted: Want
   file = File { owner, name: wanted.name, size: wanted.size, guaranteed_through, pool, stage }
   state.add_file(id, file)
   FileView { ..FileView(state, id, file, now), first_unfit_day }
+}
+
+pub fn last_day_wanted(today: Date, days: Days) -> Date {
+  error.check_field("days", today.plus_days(days), "goes past the year 9999")
 }
 
 fn pool_for(state: State, reservation_id: Text?, today: Date) -> Text {

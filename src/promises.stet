@@ -75,8 +75,8 @@ pub fn State.current_reservations(self, today: Date) -> List<(Text, Reservation)
   @reservations.all_by(it => it.last_day).from(today.day_number()).to_list()
 }
 
-// A pool for each current reservation and the ordinary one, with no guarantees yet.
-fn State.empty_pools(self, today: Date) -> Map<Text, Pool> {
+// A pool for each current reservation and the one that's named, with no guarantees yet.
+fn State.empty_pools(self, today: Date, named: Text) -> Map<Text, Pool> {
   claim every id, pool in result { pool.id == id and pool.guarantees.is_empty() }
   claim every id: Text, day: Int {
     if day >= today.day_number() {
@@ -85,7 +85,7 @@ fn State.empty_pools(self, today: Date) -> Map<Text, Pool> {
   }
 
   var pools = Map<Text, Pool>()
-  pools[ordinary_pool] = Pool { id: ordinary_pool }
+  pools[named] = Pool { id: named }
   current = @current_reservations(today)
   for done, (id, Reservation { bytes, first_day, last_day, .. }) in current {
     invariant every key: Text, day: Int {
@@ -145,8 +145,9 @@ spec fn matches_rows(state: State, pool: Pool, day: Int) -> Bool {
     and set_aside(pool.reserved, day) == state.reserved_for(pool.id, day)
 }
 
-// All that's promised for today or later. It says nothing true of earlier days.
-pub fn State.plan(self, today: Date) -> Plan {
+// All that's promised for today or later. It says nothing true of earlier days. It has the pool
+// `including`, even if nothing is promised in that one.
+pub fn State.plan(self, today: Date, including: Text = ordinary_pool) -> Plan {
   claim result.capacity == @capacity
   claim if @has_true_totals() {
     every day: Int {
@@ -154,7 +155,7 @@ pub fn State.plan(self, today: Date) -> Plan {
     }
   }
 
-  var pools = @empty_pools(today)
+  var pools = @empty_pools(today, including)
 
   // This hops from one of the index's totals to the next, so a flood of files doesn't slow it.
   var next = @first_key_from(today)
@@ -223,31 +224,25 @@ pub spec fn State.is_longest(
     }
 }
 
-// `pool` is the ordinary one, or a current reservation's.
-pub fn State.offer(
-  self,
-  pool: Text,
-  bytes: ByteCount,
-  today: Date,
-  last_wanted: Date,
-) -> Lifetime? {
+// The longest that `bytes` more can be kept in `pool`, beginning on the day `from`.
+pub fn State.offer(self, pool: Text, bytes: ByteCount, from: Date, last_wanted: Date) -> Lifetime? {
   claim if @has_true_totals() {
     match result {
-      none => not @has_room(pool, bytes, today.day_number())
+      none => not @has_room(pool, bytes, from.day_number())
       some(lifetime) =>
-        @is_longest(pool, bytes, today.day_number(), last_wanted.day_number(), lifetime)
+        @is_longest(pool, bytes, from.day_number(), last_wanted.day_number(), lifetime)
     }
   }
 
-  plan = @plan(today)
+  plan = @plan(from, including: pool)
   position = plan.pools.find_where(each => each.id == pool) else panic("the plan has that pool")
   prove every day: Int {
-    if @has_true_totals() and day >= today.day_number() {
+    if @has_true_totals() and day >= from.day_number() {
       has_room(plan, plan.pools[position], bytes, day) == @has_room(pool, bytes, day)
     }
   }
 
-  offer = try plan.offer(position, today.day_number(), Guarantee {
+  offer = try plan.offer(position, from.day_number(), Guarantee {
     bytes,
     last_day: last_wanted.day_number(),
   })

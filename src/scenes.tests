@@ -62,6 +62,10 @@ pub fn store(member: TestClient, size: Int, days: Int) -> Text {
   id
 }
 
+pub fn extend(member: TestClient, id: Str, days: Int) -> Reply {
+  member.post("/files/{id}/extend", json.object().put("days", days).finish())
+}
+
 // Sends the file's ETag in If-Range, having got it as README.md does.
 pub fn resuming(member: TestClient, path: Str) -> TestClient {
   member.with_header("if-range", member.with_header("if-none-match", "*").get(path).header("etag"))

@@ -105,6 +105,9 @@ pub fn State.update_file(edit self, id: Text, take file: File) {
   prove every day: Int { @load(day) == before.load(day) } by { file_updated(before, self, id, day) }
 }
 
+// Saves a file whose guarantee has been extended.
+pub fn State.extend_file(edit self, id: Text, take file: File) { @files.put(id, file) }
+
 pub fn State.remove_file(edit self, id: Text) {
   claim @promises_no_more(old self)
 

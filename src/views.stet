@@ -12,7 +12,7 @@ pub data FileView {
   size: Int,
   status: Status,
   guaranteed_through: Date,
-  first_unfit_day: Date? = none,  // only in an offer that's shorter than was asked for
+  first_unfit_day: Date? = none,  // only where a lifetime is shorter than was asked for
   upload_by: Moment?,
   reservation: Text?,
   sha256: Text?,

@@ -1,0 +1,189 @@
+import tasks
+import server/scenarios { move_clock, Reply, TestClient }
+import ./scenes {
+  ask, extend, has_no_room, log_in, march, new_member, raw_head, reserve, resize, send, store,
+  with_server,
+}
+
+with scenarios
+
+// The capacity is 1,000, and the scene is given the administrator, Ann and Bob.
+fn with_members(scene: fn(TestClient, TestClient, TestClient)) {
+  with_server(() => {
+    boss = log_in("boss")
+    expect resize(boss, 1_000).status() == 200
+    scene(boss, new_member("ann"), new_member("bob"))
+  })
+}
+
+// Whether the reply guarantees the file through that day of March.
+fn is_through(reply: Reply, day: Int) -> Bool {
+  reply.status() == 200
+    and reply.text_at("status") == "guaranteed"
+    and reply.text_at("guaranteed_through") == march(day)
+}
+
+fn is_granted(reply: Reply, through: Int) -> Bool {
+  is_through(reply, through) and not reply.contains("first_unfit_day")
+}
+
+fn is_cut_short(reply: Reply, through: Int) -> Bool {
+  is_through(reply, through) and reply.text_at("first_unfit_day") == march(through + 1)
+}
+
+fn is_conflict(reply: Reply, code: Str) -> Bool {
+  reply.status() == 409 and reply.text_at("error") == code
+}
+
+// The bytes that are guaranteed, reserved and free on that day of March.
+fn usage(member: TestClient, day: Int) -> List<Int> {
+  forecast = member.get("/forecast?from={march(day)}&days=1")
+  ["guaranteed", "reserved", "free"].map(part => forecast.int_at("days.0.{part}"))
+}
+
+test "an extension counts from today, is saved, and leaves the rest of the file as it was" {
+  with_members((_, ann, bob) => {
+    id = store(ann, size: 600, days: 5)
+    tag = bob.get("/files/{id}/content").header("etag")
+    before = ann.get("/files/{id}")
+    move_clock(72h)
+
+    reply = extend(ann, id, days: 10)
+    expect is_granted(reply, through: 14)
+    for day in 4..=14 { expect usage(ann, day) == [600, 0, 400] }
+    expect usage(ann, 15) == [0, 0, 1_000]
+    for days in [10, 2] {
+      again = extend(ann, id, days)
+      expect again.status() == 200 and again.body == reply.body
+    }
+
+    scenarios.kill()
+    scenarios.start([])
+    after = ann.get("/files/{id}")
+    expect after.body == before.body.replace(march(6), march(14)) and after.body == reply.body
+    expect after.int_at("recent_downloads") == 1
+    download = bob.get("/files/{id}/content")
+    expect download.header("etag") == tag and download.body == "x".repeat(600)
+  })
+}
+
+test "a file that was cut short gains the days that have come free" {
+  with_members((boss, ann, _) => {
+    flood = reserve(boss, 700, 10, 20).text_at("id")
+    id = store(ann, size: 600, days: 30)
+    expect is_cut_short(extend(ann, id, days: 30), through: 9)
+
+    expect boss.delete("/reservations/{flood}").status() == 204
+    expect reserve(boss, 500, 25, 26).status() == 201
+    expect is_cut_short(extend(ann, id, days: 30), through: 24)
+  })
+}
+
+fn place_of(owner: TestClient, id: Str) -> (Int, Int)? {
+  page = owner.get("/next-to-go")
+  for i in 0..page.int_at("yours.size") {
+    if page.text_at("yours.{i}.file.id") == id {
+      return (page.int_at("yours.{i}.position"), page.int_at("yours.{i}.headroom"))
+    }
+  }
+
+  none
+}
+
+test "a lingering file that's guaranteed again leaves the queue" {
+  with_members((_, ann, bob) => {
+    (a, b) = (store(ann, size: 400, days: 1), store(ann, size: 300, days: 1))
+    _ = bob.get("/files/{b}/content")
+    move_clock(48h)
+    expect place_of(ann, a) == (1, 300) and place_of(ann, b) == (2, 700)
+
+    expect is_granted(extend(ann, a, days: 5), through: 8)
+    expect ann.get("/next-to-go").int_at("queue_length") == 1 and place_of(ann, b) == (1, 300)
+
+    _ = store(new_member("cy"), size: 600, days: 5)
+    expect bob.get("/files/{a}/content").body == "x".repeat(400)
+    expect extend(ann, b, days: 5).status() == 404
+  })
+}
+
+test "room that's offered or reserved isn't free because a lingering file is lying in it" {
+  with_members((boss, ann, bob) => {
+    id = store(ann, size: 600, days: 1)
+    move_clock(48h)
+    offer = ask(bob, size: 500, days: 2).text_at("id")
+    refusal = extend(ann, id, days: 5)
+    expect is_conflict(refusal, "no_room") and has_no_room(refusal, 3)
+    expect ann.get("/files/{id}").text_at("status") == "lingering" and place_of(ann, id) == (1, 400)
+
+    expect bob.delete("/files/{offer}").status() == 204
+    expect reserve(boss, 500, 4, 4).status() == 201
+    expect is_cut_short(extend(ann, id, days: 5), through: 3)
+  })
+}
+
+test "only its owner extends a file, by 1 to 3,650 days, and only once it's uploaded" {
+  with_members((boss, ann, bob) => {
+    id = store(ann, size: 10, days: 1)
+    unknown = extend(ann, "unknown", days: 5)
+    for other in [bob, boss] {
+      refusal = extend(other, id, days: 5)
+      expect refusal.status() == 404 and refusal.body == unknown.body
+    }
+
+    for days in [0, 3_651] { expect extend(ann, id, days).status() == 400 }
+    expect is_through(ann.get("/files/{id}"), 2)
+    expect extend(ann, id, days: 3_650).text_at("guaranteed_through") == "2037-02-26"
+
+    offer = ask(ann, size: 10, days: 5).text_at("id")
+    for days in [1, 9] { expect is_conflict(extend(ann, offer, days), "not_uploaded") }
+    _ = scenarios.write("upload", raw_head(ann, "PUT /files/{offer}/content", 10) + "x", 1s)
+    expect ann.get("/files/{offer}").text_at("status") == "uploading"
+    expect is_conflict(extend(ann, offer, days: 9), "not_uploaded")
+  })
+}
+
+test "of an extension and an upload that want the same room at once, just one gets it" {
+  set_time_limit(120s)
+  head_start = each(-4ms, 0ms, 4ms, 16ms)
+  with_members((_, ann, bob) => {
+    id = store(ann, size: 600, days: 1)
+    move_clock(48h)
+    (extended, uploaded) = simulate(only: [], () => {
+      tasks.all(
+        () => {
+          scenarios.wait(max(head_start, 0ms))
+          extend(ann, id, days: 5)
+        },
+        () => {
+          scenarios.wait(max(0ms - head_start, 0ms))
+          offer = ask(bob, size: 600, days: 5)
+          if offer.status() == 201 {
+            send(bob, offer.text_at("id"), "n".repeat(600))
+          } else {
+            offer
+          }
+        },
+      )
+    })
+
+    if uploaded.status() == 200 {
+      expect extended.status() == 404 or has_no_room(extended, 3)
+    } else {
+      expect is_granted(extended, through: 8) and has_no_room(uploaded, 3)
+      expect bob.get("/files/{id}/content").body == "x".repeat(600)
+    }
+  })
+}
+
+test "after a clock is set back, no date moves earlier, and only the days to gain need room" {
+  with_members((_, ann, bob) => {
+    (brief, long) = (store(ann, size: 600, days: 3), store(ann, size: 100, days: 5))
+    move_clock(24h * 4)
+    _ = ask(bob, size: 500, days: 1)
+    move_clock(-48h)
+    expect usage(ann, 3) == [1_200, 0, -200]
+
+    expect is_cut_short(extend(ann, brief, days: 9), through: 4)
+    expect is_granted(extend(ann, long, days: 9), through: 12)
+  })
+}
