@@ -8,14 +8,14 @@ import ./access
 import ./file { File }
 import ./offers { Days }
 import ./refusals
-import ./state { database, Lifetime, State }
+import ./state { database, State }
 import ./views { FileView }
 
 pub fn add_routes(edit router: http.Router<Text>) {
   router.write("POST /files/:id/extend", extend_guarantee)
 }
 
-data Wanted is Json { days: Days }
+data Wanted is Json { days: Days, reservation: Text? }
 
 fn extend_guarantee(caller: SignedIn<Text>, request: Request, id: Str, wanted: Wanted) -> Response {
   database.write(request, caller, (state, tx) => {
@@ -40,18 +40,21 @@ fn try_to_extend(
   }
 
   last_wanted = offers.last_day_wanted(today, wanted.days)
+  pool = offers.pool_for(state, wanted.reservation, today) else file.pool
+  if not state.may_draw_on(file, pool, today) {
+    fail error.conflict("Its own reservation is still open.", code: "already_reserved")
+  }
+
   if last_wanted <= file.guaranteed_through { return FileView(state, id, file, now) }
 
   // The plan doesn't have this file on the days that it would gain, so its bytes count once.
   first = file.first_day_to_gain(today) else panic("a later day was asked for")
-  Lifetime { guaranteed_through, first_unfit_day } = state.offer(
-    file.pool, file.size, first, last_wanted,
-  ) else {
+  gained = state.offer(pool, file.size, first, last_wanted) else {
     if file.lingers(today) { return none }
     return FileView { ..FileView(state, id, file, now), first_unfit_day: first }
   }
 
-  extended = File { ..file, guaranteed_through }
+  extended = File { ..file, guaranteed_through: gained.guaranteed_through, pool }
   state.extend_file(id, extended)
-  FileView { ..FileView(state, id, extended, now), first_unfit_day }
+  FileView { ..FileView(state, id, extended, now), first_unfit_day: gained.first_unfit_day }
 }

@@ -121,6 +121,92 @@ test "room that's offered or reserved isn't free because a lingering file is lyi
   })
 }
 
+test "a file that was sent before a flood is kept through it by naming its reservation" {
+  with_members((boss, ann, _) => {
+    q = reserve(boss, 900, 10, 20).text_at("id")
+    id = store(ann, size: 200, days: 30)
+    expect is_through(ann.get("/files/{id}"), 9)
+    move_clock(24h * 8)
+    expect is_conflict(extend(ann, id, days: 15, reservation: q), "reservation_not_open")
+
+    move_clock(24h)
+    expect has_no_room(extend(ann, id, days: 15), 10)
+    reply = extend(ann, id, days: 15, reservation: q)
+    expect is_granted(reply, through: 25) and reply.text_at("reservation") == q
+    expect usage(ann, 10) == [200, 700, 100] and usage(ann, 21) == [200, 0, 800]
+
+    r = reserve(boss, 100, 10, 12).text_at("id")
+    expect is_conflict(extend(ann, id, days: 20, reservation: r), "already_reserved")
+    kept = extend(ann, id, days: 20)
+    expect is_granted(kept, through: 30) and kept.text_at("reservation") == q
+    expect is_granted(extend(ann, id, days: 21, reservation: q), through: 31)
+  })
+}
+
+test "a file takes up a reservation only if it gains a day, and gives back the free room" {
+  with_members((boss, ann, _) => {
+    (q, r) = (reserve(boss, 500, 1, 5).text_at("id"), reserve(boss, 900, 10, 20).text_at("id"))
+    id = store(ann, size: 400, days: 7)
+    same = extend(ann, id, days: 7, reservation: q)
+    expect is_granted(same, through: 8) and not same.contains("reservation")
+    expect usage(ann, 1) == [400, 500, 100]
+
+    longer = extend(ann, id, days: 30, reservation: q)
+    expect is_cut_short(longer, through: 9) and longer.text_at("reservation") == q
+    expect usage(ann, 1) == [400, 100, 500]
+
+    move_clock(24h * 9)
+    moved = extend(ann, id, days: 5, reservation: r)
+    expect is_granted(moved, through: 15) and moved.text_at("reservation") == r
+    expect usage(ann, 10) == [400, 500, 100]
+  })
+}
+
+test "a file that can't gain a day, even in the reservation that it names, stays out of it" {
+  with_members((boss, ann, _) => {
+    q = reserve(boss, 500, 1, 5).text_at("id")
+    _ = reserve(boss, 900, 10, 20)
+    id = store(ann, size: 400, days: 30)
+    reply = extend(ann, id, days: 30, reservation: q)
+    expect is_cut_short(reply, through: 9) and not reply.contains("reservation")
+    expect usage(ann, 1) == [400, 500, 100]
+  })
+}
+
+test "a reservation is refused even if no day would be gained" {
+  days = each(1, 20)
+  with_members((boss, ann, _) => {
+    (own, open) = (reserve(boss, 100, 1, 5).text_at("id"), reserve(boss, 100, 1, 5).text_at("id"))
+    later = reserve(boss, 100, 2, 5).text_at("id")
+    id = ask(ann, size: 10, days: 9, reservation: own).text_at("id")
+    before = send(ann, id, "0123456789")
+
+    for unknown in ["unknown", ""] { expect extend(ann, id, days, unknown).status() == 404 }
+    expect is_conflict(extend(ann, id, days, reservation: later), "reservation_not_open")
+    expect is_conflict(extend(ann, id, days, reservation: open), "already_reserved")
+    expect ann.get("/files/{id}").body == before.body
+  })
+}
+
+test "a file whose reservation has ended or was canceled is extended in free room, or moves" {
+  (is_canceled, days_stored) = (each(false, true), each(1, 4))
+  with_members((boss, ann, _) => {
+    own = reserve(boss, 500, 1, if is_canceled { 20 } else { 2 }).text_at("id")
+    id = ask(ann, size: 400, days: days_stored, reservation: own).text_at("id")
+    expect send(ann, id, "x".repeat(400)).status() == 200
+    if is_canceled { expect boss.delete("/reservations/{own}").status() == 204 }
+    next = reserve(boss, 700, 9, 12).text_at("id")
+    move_clock(48h)
+
+    kept = extend(ann, id, days: 20)
+    expect is_cut_short(kept, through: 8) and kept.text_at("reservation") == own
+
+    move_clock(24h * 6)
+    expect is_granted(extend(ann, id, days: 20, reservation: next), through: 29)
+    expect usage(ann, 9) == [400, 300, 300]
+  })
+}
+
 test "only its owner extends a file, by 1 to 3,650 days, and only once it's uploaded" {
   with_members((boss, ann, bob) => {
     id = store(ann, size: 10, days: 1)

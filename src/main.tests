@@ -22,7 +22,7 @@ fn set_up_customer(name: Str) -> Customer {
   id = ask(owner, size: name.size, days: 1).text_at("id")
   _ = send(owner, id, name)
   _ = owner.get("/files/{id}/content")
-  _ = extend(owner, id, days: 2)
+  _ = extend(owner, id, days: 2, reservation: flood)
 
   // Make a lingering file in the past, since moving forward would end the other member's offer.
   scenarios.move_clock(-48h)
@@ -41,6 +41,7 @@ test "each route keeps members apart" {
   set_time_limit(5m)
   access_test.run(with_server, set_up_customer, [
     :shared_input("POST /files", "reservation"),
+    :shared_input("POST /files/:id/extend", "reservation"),
     :shared_input("GET /files/:id/content", "id"),
     :shared_table("downloads"),
     :shared_reply("GET /forecast"),

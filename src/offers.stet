@@ -82,7 +82,7 @@ fn add_offer(edit state: State, id: Text, owner: Text, now: Moment, wanted: Want
 
   today = time.date(now)
   last_wanted = last_day_wanted(today, wanted.days)
-  pool = pool_for(state, wanted.reservation, today)
+  pool = pool_for(state, wanted.reservation, today) else ordinary_pool
   Lifetime { guaranteed_through, first_unfit_day } =
     try state.offer(pool, wanted.size, today, last_wanted)
   stage = Stage.new_offer(now, guaranteed_through)
@@ -95,8 +95,9 @@ pub fn last_day_wanted(today: Date, days: Days) -> Date {
   error.check_field("days", today.plus_days(days), "goes past the year 9999")
 }
 
-fn pool_for(state: State, reservation_id: Text?, today: Date) -> Text {
-  id = reservation_id else return ordinary_pool
+// The pool of the reservation that a request names, if it names one.
+pub fn pool_for(state: State, reservation_id: Text?, today: Date) -> Text? {
+  id = try reservation_id
   reservation = state.reservations.get(id) else fail error.not_found("There's no such reservation.")
   if not (reservation.first_day <= today <= reservation.last_day) {
     fail error.conflict("That reservation isn't open today.", code: "reservation_not_open")

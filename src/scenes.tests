@@ -62,8 +62,10 @@ pub fn store(member: TestClient, size: Int, days: Int) -> Text {
   id
 }
 
-pub fn extend(member: TestClient, id: Str, days: Int) -> Reply {
-  member.post("/files/{id}/extend", json.object().put("days", days).finish())
+pub fn extend(member: TestClient, id: Str, days: Int, reservation: Str? = none) -> Reply {
+  var body = json.object().put("days", days)
+  if reservation is some(flood) { body = body.put("reservation", flood) }
+  member.post("/files/{id}/extend", body.finish())
 }
 
 // Sends the file's ETag in If-Range, having got it as README.md does.
