@@ -2,7 +2,8 @@
 import tasks
 import server/scenarios { move_clock, TestClient, wait }
 import ./scenes {
-  ask, has_first_byte, log_in, new_member, raw_head, resize, resuming, send, store, with_server,
+  ask, extend, has_first_byte, log_in, new_member, raw_head, resize, resuming, send, store,
+  with_server,
 }
 
 with scenarios
@@ -118,6 +119,19 @@ test "a download outlasts its file's guarantee, and an upload that doesn't need 
     wait(10s)
     expect finish_reading("bob") == :whole
     expect ann.get("/files/{id}").text_at("status") == "lingering"
+  })
+}
+
+test "a download goes on while its file is extended" {
+  with_server(() => {
+    (ann, bob) = (new_member("ann"), new_member("bob"))
+    _ = resize(log_in("boss"), large_size)
+    id = store(ann, large_size, days: 1)
+    stall("bob", bob, id)
+
+    expect extend(ann, id, days: 5).int_at("recent_downloads") == 1
+    wait(10s)
+    expect finish_reading("bob") == :whole
   })
 }
 

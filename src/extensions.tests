@@ -261,6 +261,43 @@ test "of an extension and an upload that want the same room at once, just one ge
   })
 }
 
+test "extensions that race each other share no room, and the later date stands" {
+  with_members((boss, ann, bob) => {
+    (a, b) = (store(ann, size: 400, days: 1), store(bob, size: 400, days: 1))
+    _ = reserve(boss, 500, 5, 5)
+    _ = simulate(only: [], () => tasks.map_index(3, i => match i {
+      0 => extend(ann, a, days: 9)
+      1 => extend(ann, a, days: 2)
+      else => extend(bob, b, days: 9)
+    }))
+
+    dates =
+      [ann.get("/files/{a}"), bob.get("/files/{b}")].map(file => file.text_at("guaranteed_through"))
+    expect dates.sorted() == [march(4), march(10)]
+  })
+}
+
+// All but two of the 10,000 are offers, which count the same and take a scene far less time.
+test "at her limit of 10,000, Ann can extend a guaranteed file and not a lingering one" {
+  set_time_limit(120s)
+  with_members((boss, ann, _) => {
+    _ = resize(boss, 1_000_000)
+    lingering = store(ann, size: 10, days: 1)
+    move_clock(48h)
+    (kept, deleted) = (store(ann, size: 10, days: 30), store(ann, size: 10, days: 30))
+    for _ in 0..9_998 { expect ask(ann, size: 10, days: 30).status() == 201 }
+
+    refusal = extend(ann, lingering, days: 5)
+    expect refusal.status() == 409 and refusal.text_at("message") == "You have too many files."
+    expect refusal.body == ask(ann, size: 10, days: 30).body
+    expect ann.get("/files/{lingering}").text_at("status") == "lingering"
+    expect extend(ann, kept, days: 40).text_at("guaranteed_through") == "2027-04-12"
+
+    expect ann.delete("/files/{deleted}").status() == 204
+    expect is_granted(extend(ann, lingering, days: 5), through: 8)
+  })
+}
+
 test "after a clock is set back, no date moves earlier, and only the days to gain need room" {
   with_members((_, ann, bob) => {
     (brief, long) = (store(ann, size: 600, days: 3), store(ann, size: 100, days: 5))

@@ -1,6 +1,6 @@
 // These run many times, with a crash, a power loss, a full disk or a failed sync at each write.
 import server/scenarios { TestClient }
-import ./scenes { ask, has_no_room, new_member, send, store, with_server }
+import ./scenes { ask, extend, has_no_room, march, new_member, send, store, with_server }
 
 with scenarios
 
@@ -34,5 +34,23 @@ test "whatever fails, an offer that was made is kept, and a retry doesn't hold i
 
     expect ask(keyed(ann, "offer"), size: 40, days: 1).status() == 201
     expect ann.get("/forecast?days=1").int_at("days.0.guaranteed") == 40
+  })
+}
+
+test "whatever fails, an extension that was granted is kept, and the file stays whole" {
+  set_time_limit(120s)
+  with_server(() => {
+    ann = new_member("ann")
+    id = store(ann, size: 60, days: 1)
+    scenarios.move_clock(48h)
+
+    reply = simulate(() => extend(ann, id, days: 5))
+    if reply.end is :status(200) {
+      expect ann.get("/files/{id}").text_at("guaranteed_through") == march(8)
+    }
+
+    expect extend(ann, id, days: 5).text_at("guaranteed_through") == march(8)
+    expect ann.get("/files/{id}/content").body == "x".repeat(60)
+    expect ann.get("/forecast?days=1").int_at("days.0.guaranteed") == 60
   })
 }

@@ -4,7 +4,7 @@ import json
 import random
 import time { Date }
 import server/scenarios { Reply, TestClient }
-import ./scenes { ask, log_in, new_member, raw_head, resize, resuming, send, with_server }
+import ./scenes { ask, extend, log_in, new_member, raw_head, resize, resuming, send, with_server }
 
 with scenarios
 
@@ -120,6 +120,52 @@ fn Model.ask(edit self, member: TestClient, size: Int, days: Int, joins_flood: B
 
 fn Model.find_own(self, member: TestClient, id: Str) -> Size? {
   @files.find_where(file => file.id == id and file.owner == member.name)
+}
+
+fn Model.is_open(self, flood: Str) -> Bool {
+  @floods.any(each => each.id == flood and each.first_day <= @today() <= each.last_day)
+}
+
+// The error that an extension gets however much room there is.
+fn Model.extension_error(self, member: TestClient, id: Str, named: Text?) -> Text? {
+  file = @files[@find_own(member, id) else return "not_found"]
+  if file.stage != :stored { return "not_uploaded" }
+  flood = try named
+  if not @is_open(flood) { return "reservation_not_open" }
+  if file.flood is some(own) and own != flood and @is_open(own) { "already_reserved" } else { none }
+}
+
+fn Model.extend(edit self, member: TestClient, id: Str, days: Int, named: Text?) {
+  reply = extend(member, id, days, reservation: named)
+  if @extension_error(member, id, named) is some(error) {
+    expect reply.text_at("error") == error
+    return
+  }
+
+  // Try every date that would gain a day, latest first.
+  at = @find_own(member, id) else panic("it's the member's")
+  for last_day in reverse max(@files[at].last_day + 1, @today())..@today() + days + 1 {
+    var trial = copy self
+    trial.files[at] = ModelFile { ..@files[at], last_day, flood: named else @files[at].flood }
+    if trial.first_unfit_day() is none {
+      self = trial
+      break
+    }
+  }
+
+  file = @files[at]
+  if file.last_day < @today() {
+    expect reply.status() == 409 and reply.text_at("first_unfit_day") == date_of(@today())
+    return
+  }
+
+  expect reply.status() == 200
+  @expect_shown(file, json.parse(reply.body).root())
+  if file.last_day < @today() + days {
+    expect reply.text_at("first_unfit_day") == date_of(file.last_day + 1)
+  } else {
+    expect not reply.contains("first_unfit_day")
+  }
 }
 
 // The end of an id is random, so files differ.
@@ -243,7 +289,7 @@ fn Model.pick_member(self, edit rng: random.Rng, members: [TestClient], id: Str)
 
 fn Model.take_step(edit self, edit rng: random.Rng, admin: TestClient, members: [TestClient]) {
   anyone = members[rng.below(members.size)]
-  match rng.below(28) {
+  match rng.below(34) {
     0..=8 => {
       offer = @ask(anyone, 1 + rng.below(30), 1 + rng.below(7), joins_flood: rng.below(2) == 0)
       if offer is some(id) and rng.below(4) > 0 { @upload(edit rng, anyone, id) }
@@ -267,6 +313,12 @@ fn Model.take_step(edit self, edit rng: random.Rng, admin: TestClient, members: 
       expect admin.delete("/reservations/{flood.id}").status() == 204
     }
     26 => restart(edit rng)
+    27..=32 => {
+      id = @pick_id(edit rng)
+      floods = @floods.filter(flood => @is_open(flood.id) or rng.below(4) == 0)
+      named: Text? = if rng.below(2) == 0 { rng.choice(floods)?.id } else { none }
+      @extend(@pick_member(edit rng, members, id), id, 1 + rng.below(9), named)
+    }
     else => {
       capacity = 60 + rng.below(60)
       if is_accepted(resize(admin, capacity), Model { ..self, capacity }) { @capacity = capacity }
@@ -285,6 +337,7 @@ fn Model.expect_shown(self, file: ModelFile, shown: json.Node) {
 
   expect shown.at("id").text() == file.id and shown.at("status").text() == status
   expect shown.at("guaranteed_through").text() == date_of(file.last_day)
+  expect shown.at("reservation").opt_text() == file.flood
   expect shown.at("recent_downloads").int() == @recent_downloads(file)
 }
 

@@ -3,7 +3,7 @@
 import json
 import server/scenarios { anonymous, Reply, TestClient }
 import server/two_worlds
-import ./scenes { ask, log_in, new_member, reserve, resize, send, store, with_server }
+import ./scenes { ask, extend, log_in, new_member, reserve, resize, send, store, with_server }
 
 with scenarios
 
@@ -57,6 +57,7 @@ test "no reply to anyone else has a file's id" {
     for outsider in [bo, boss, anonymous()] {
       var replies: List<Reply> = [
         ask(outsider, 100, 1),
+        extend(outsider, first, days: 9),
         resize(outsider, 1),
         reserve(outsider, 100, 3, 3),
       ]
