@@ -1,14 +1,15 @@
 // Asking for more days for a file that's stored. They're granted at once, with nothing to accept.
 import error
 import json { Json }
-import time
+import time { Date }
 import server/http { Request, Response, SignedIn }
 import server/verbs { Verbs }
 import ./access
 import ./file { File }
 import ./offers { Days }
 import ./refusals
-import ./state { database, State }
+import ./state { database, Lifetime, State }
+import ./units { end_of_time }
 import ./views { FileView }
 
 pub fn add_routes(edit router: http.Router<Text>) {
@@ -25,6 +26,42 @@ fn extend_guarantee(caller: SignedIn<Text>, request: Request, id: Str, wanted: W
   })
 }
 
+// Whether the reservation, if one is named, is open and the file is free to draw on it.
+spec fn may_name(state: State, file: File, reservation: Text?, today: Date) -> Bool {
+  named = reservation else return true
+  has_own = state.reservations.row(file.pool) is some(own) and today <= own.last_day
+  offers.is_open(state, named, today) and (named == file.pool or not has_own)
+}
+
+// Whether the reply adds to `was` the longest run of days that the stored rows leave room for.
+spec fn is_longest_extension(
+  state: State,
+  was: File,
+  wanted: Wanted,
+  today: Int,
+  reply: FileView?,
+) -> Bool {
+  pool = wanted.reservation else was.pool
+  (had, last_wanted) = (was.guaranteed_through.day_number(), today + wanted.days)
+  first = max(today, had + 1)
+  FileView { guaranteed_through, first_unfit_day, .. } =
+    reply else return had < today and not state.has_room(pool, was.size, today)
+
+  if last_wanted <= had {
+    guaranteed_through == was.guaranteed_through and first_unfit_day is none
+  } else if guaranteed_through == was.guaranteed_through {
+    today <= had
+      and first_unfit_day is some(unfit)
+      and unfit.day_number() == first
+      and not state.has_room(pool, was.size, first)
+  } else {
+    state.is_longest(pool, was.size, first, last_wanted, Lifetime {
+      guaranteed_through,
+      first_unfit_day,
+    })
+  }
+}
+
 // Returns the reply, or none if the file is lingering and doesn't fit even today.
 fn try_to_extend(
   edit state: State,
@@ -33,6 +70,52 @@ fn try_to_extend(
   now: Moment,
   wanted: Wanted,
 ) -> FileView? {
+  spec day_asked = time.date(now).day_number()
+
+  claim succeeds
+    == ((old state).files.row(id) is some(was)
+      and was.owner == member
+      and was.is_stored()
+      and day_asked + wanted.days <= end_of_time.day_number()
+      and may_name(old state, was, wanted.reservation, time.date(now)))
+
+  claim if succeeds and (old state).has_true_totals() and (old state).files.row(id) is some(was) {
+    is_longest_extension(old state, was, wanted, day_asked, result)
+  }
+
+  // What the reply promises is what's saved, and is never less than before. A request that gains no
+  // day changes nothing.
+  claim if succeeds and result is some(reply) and (old state).files.row(id) is some(was) {
+    if reply.guaranteed_through == was.guaranteed_through {
+      identical(state, old state)
+    } else {
+      was.guaranteed_through < reply.guaranteed_through
+        and identical(
+          state.files.row(id),
+          some(File {
+            ..was,
+            guaranteed_through: reply.guaranteed_through,
+            pool: wanted.reservation else was.pool,
+          }),
+        )
+    }
+  }
+
+  claim if fails or result is none { identical(state, old state) }
+
+  // It takes nothing from another file, or from a reservation that this one doesn't name.
+  claim identical(state, State { ..old state, files: state.files })
+  claim every other: Text {
+    other == id or identical(state.files.row(other), (old state).files.row(other))
+  }
+
+  claim if (old state).has_true_totals() { state.overfills_no_day(old state, time.date(now)) }
+  claim every flood: Text, day: Int {
+    if day >= day_asked and state.files.row(id)?.pool != flood {
+      state.unused_in(flood, day) == (old state).unused_in(flood, day)
+    }
+  }
+
   today = time.date(now)
   file = access.own_file(state, member, id, now)
   if not file.is_stored() {

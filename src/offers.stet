@@ -31,7 +31,7 @@ fn make_offer(caller: SignedIn<Text>, request: Request, wanted: Wanted) -> Respo
   })
 }
 
-spec fn is_open(state: State, reservation_id: Text, today: Date) -> Bool {
+pub spec fn is_open(state: State, reservation_id: Text, today: Date) -> Bool {
   state.reserved_for(reservation_id, today.day_number()) > 0
 }
 

@@ -47,6 +47,23 @@ pub spec fn State.has_room(self, pool: Text, bytes: Int, day: Int) -> Bool {
   @load(day) + max(bytes - @unused_in(pool, day), 0) <= @capacity
 }
 
+// On a day that the file `id` has gained, it needs room as a new file would. On any other it needs
+// no more than it did, unless it has left a reservation that's open then. No other reservation
+// loses any room.
+spec fn loads_as_extended(before: State, after: State, id: Text, day: Int) -> Bool {
+  was = before.files.row(id) else return false
+  file = after.files.row(id) else return false
+  if file.pool != was.pool and before.reserved_for(was.pool, day) > 0 { return true }
+
+  added = after.load(day) - before.load(day)
+  as_new_file = max(kept_on(file, day) - before.unused_in(file.pool, day), 0)
+  others_keep_room = every other: Text {
+    other == file.pool or after.unused_in(other, day) == before.unused_in(other, day)
+  }
+
+  others_keep_room and if kept_on(was, day) == 0 { added == as_new_file } else { added <= 0 }
+}
+
 spec fn key_of(file: File) -> (Int, Text) { (file.guaranteed_through.day_number(), file.pool) }
 
 spec fn sizes_with_key(state: State, key: (Int, Text)) -> Int {

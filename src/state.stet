@@ -106,7 +106,16 @@ pub fn State.update_file(edit self, id: Text, take file: File) {
 }
 
 // Saves a file whose guarantee has been extended.
-pub fn State.extend_file(edit self, id: Text, take file: File) { @files.put(id, file) }
+pub fn State.extend_file(edit self, id: Text, take file: File) {
+  proved require @files.row(id) is some(was)
+    and was.size == file.size
+    and was.guaranteed_through < file.guaranteed_through
+  claim every day: Int { loads_as_extended(old self, self, id, day) } by {
+    file_extended(old self, self, id, day)
+  }
+
+  @files.put(id, file)
+}
 
 pub fn State.remove_file(edit self, id: Text) {
   claim @promises_no_more(old self)

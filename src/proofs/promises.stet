@@ -148,6 +148,31 @@ proof fn file_updated(before: State, after: State, id: Text, day: Int) {
   }
 }
 
+proof fn file_extended(before: State, after: State, id: Text, day: Int) {
+  require identical(after.reservations, before.reservations)
+    and after.files.differs_only_at(before.files, id)
+  require before.files.row(id) is some(was)
+    and after.files.row(id) is some(file)
+    and was.size == file.size
+    and was.guaranteed_through < file.guaranteed_through
+  claim loads_as_extended(before, after, id, day)
+
+  if before.files.row(id) is some(was)
+      and after.files.row(id) is some(file)
+      and (file.pool == was.pool or before.reserved_for(was.pool, day) == 0) {
+    prove after.guaranteed(day) == before.guaranteed(day) + kept_on(file, day) - kept_on(was, day)
+    prove every pool: Text {
+      after.guaranteed_in(pool, day)
+        == before.guaranteed_in(pool, day)
+          + (if pool == file.pool { kept_on(file, day) } else { 0 })
+          - (if pool == was.pool { kept_on(was, day) } else { 0 })
+    }
+
+    prove before.guaranteed_in(was.pool, day) >= 0 and after.guaranteed_in(was.pool, day) >= 0
+    one_pool_differs(before, after, file.pool, day)
+  }
+}
+
 proof fn reservation_added(before: State, after: State, id: Text, day: Int) {
   require identical(after.files, before.files) and before.reservations.row(id) is none
   require every other: Text {
