@@ -168,7 +168,6 @@ proof fn file_extended(before: State, after: State, id: Text, day: Int) {
           - (if pool == was.pool { kept_on(was, day) } else { 0 })
     }
 
-    prove before.guaranteed_in(was.pool, day) >= 0 and after.guaranteed_in(was.pool, day) >= 0
     one_pool_differs(before, after, file.pool, day)
   }
 }
