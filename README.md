@@ -23,8 +23,8 @@ can fill the disk or memory before the capacity is reached.
     # The administrator sets the capacity, reserves room for a flood, and adds an analyst.
     boss=$(log_in '{"name": "boss", "password": "a long password"}')
     curl -H "$boss" $api/capacity -X PUT --json '{"bytes": 100}'
-    curl -H "$boss" $api/reservations \
-      --json '{"name": "Q1", "bytes": 95, "first_day": "'$(day 10)'", "last_day": "'$(day 20)'"}'
+    flood=$(curl -s -H "$boss" $api/reservations \
+      --json '{"name": "Q1", "bytes": 95, "first_day": "'$(day 10)'", "last_day": "'$(day 20)'"}')
     curl -H "$boss" $api/members --json '{"name": "ann", "password": "her first password"}'
 
     # Ann asks for 30 days. She's offered 9, and told that the tenth wouldn't fit.
@@ -41,6 +41,10 @@ can fill the disk or memory before the capacity is reached.
     tag=$(curl -fs -H "$ann" -H 'If-None-Match: *' $api/files/$id/content -w '%header{etag}')
     curl -f -H "$ann" -H "If-Range: $tag" $api/files/$id/content -C - -o sales.csv
 
+    # The flood is called off, so she asks for her 30 days again, and gets them under the same id.
+    curl -H "$boss" $api/reservations/$(echo "$flood" | jq -r .id) -X DELETE
+    curl -s -H "$ann" $api/files/$id/extend --json '{"days": 30}' | jq .guaranteed_through
+
 ## The API
 
 Sizes are in bytes. Days are UTC dates, and a range includes both ends.
@@ -50,6 +54,7 @@ Sizes are in bytes. Days are UTC dates, and a range includes both ends.
 | `POST /files` `{name, size, days, reservation?}` | Offers a lifetime, and holds its room. `guaranteed_through` is today plus `days`, or else earlier, and then `first_unfit_day` is the day after it |
 | `PUT /files/:id/content` | Takes up the offer. The body has to be `size` bytes, begin within an hour, and end within a day of beginning. `upload_by` is the deadline that applies now |
 | `GET /files/:id/content` | Downloads anyone's file. To resume, send `Range` along with the ETag in `If-Range`, as above. It's broken off if the file is removed |
+| `POST /files/:id/extend` `{days, reservation?}` | Guarantees your uploaded file, even a lingering one, through today plus `days` or as near as fits, with `first_unfit_day` as in an offer. The date never moves earlier. If it gains a day, the file draws on the reservation that's named |
 | `GET /files?from&limit`, `GET /files/:id` | Your files, whose `status` is `offered`, `uploading`, `guaranteed` or `lingering`. Pass a page's `next` as `from` |
 | `DELETE /files/:id` | Deletes your file, or declines your offer |
 | `GET /next-to-go?limit` | Your lingering files, first to go first, with each one's `position` among everyone's. A file goes as soon as uploads of more than its `headroom` bytes have begun |
@@ -76,7 +81,7 @@ the caller and the time, and sending the reply are only tested.
 
 **Proved of every route and job,** and also checked at each change:
 - None removes or changes an uploaded file's record before its guaranteed day has ended, except that
-  its owner may remove it.
+  its owner may remove it, or move that day later and name a reservation in doing so.
 - None takes a day's guarantees and reservations over capacity, from today on. A clock that's set
   back can, by reviving guarantees.
 - Only an administrator changes the capacity or the reservations.
@@ -87,6 +92,17 @@ the caller and the time, and sending the reply are only tested.
   fit. The guarantee that's saved is the one in the reply.
 - A file that stays within a reservation's unused room and its days gets its whole lifetime, as long
   as those days were within capacity before.
+
+**Proved of extensions,** against the same:
+- Only the owner of an uploaded file gets one, and only in the file's own reservation, or in one
+  that's open today if the file has none that's still to end.
+- It fits on each day that it adds, and is the longest that does, up to what was asked for. A
+  shorter one names the next day, which wouldn't fit, and only a lingering file that doesn't fit
+  today gets `no_room`. The date that's saved is the one in the reply, and is never earlier.
+- It changes only that file's date and reservation, and nothing at all if no day is gained. It takes
+  no room from another file, or from a reservation that the file doesn't name.
+
+Which error a refused one gets, and that the file's downloads go on, are only tested.
 
 **Proved of lingering files:**
 - The queue has every lingering file and no other, with fewer recent downloads per byte first. A
@@ -104,12 +120,12 @@ free enough room are only tested. So are which downloads count, saving their cou
 back, and that an upload that's refused for its headers removes nothing.
 
 **Proved of privacy:** `GET /files` and `GET /next-to-go` list only your own files, and the lookup
-behind showing, uploading and deleting one finds only your own. That nothing else in a reply gives
-away a file's id, name, contents or owner is only tested, mostly by playing a scene with two
-different secrets and comparing what others are sent.
+behind showing, uploading, extending and deleting one finds only your own. That nothing else in a
+reply gives away a file's id, name, contents or owner is only tested, mostly by playing a scene with
+two different secrets and comparing what others are sent.
 
 **Checked at each change,** which is refused otherwise: that the files on disk fit, and that no
-offer takes a member over 10,000 offers, uploads and guaranteed files.
+offer or extension takes a member over 10,000 offers, uploads and guaranteed files.
 
 **Only tested,** besides those: the forecast, the deadlines on offers, who can download what, which
 bytes a range gets, which files count toward the 10,000, and that a refused reservation or capacity
@@ -118,14 +134,15 @@ about the real disk is only tested too: that just a removed file's downloads are
 404, that an upload waits for removed bytes to be freed, and that files and offers survive crashes,
 disk faults and simultaneous callers.
 
-Generated weeks with two members, failed uploads, ranges and restarts are compared with a plain
-model. Three overlapping uploads are tried in every order of their changes. On the built server,
-test/huge_file.sh uploads, resumes and breaks off 2 GiB, and test/deletion_race.sh races 3,600
-downloads with deletions.
+Generated weeks with two members, failed uploads, extensions, ranges and restarts are compared with
+a plain model. Three overlapping uploads are tried in every order of their changes. On the built
+server, test/huge_file.sh uploads, resumes and breaks off 2 GiB, test/deletion_race.sh races 3,600
+downloads with deletions, and test/longest_extension.sh extends a file by ten years at the limits.
 
 ## The code
 
 In src/, plan.stet projects disk use and queue.stet ranks lingering files, both on plain values.
 state.stet has the stored data and its rules, promises.stet makes the plan from it, and
 lingering.stet and lingerers.stet make the queue from it and remove files. The routes are in
-accounts, room, offers, transfers and owners, and disk.stet waits for room on the real disk.
+accounts, room, offers, extensions, transfers and owners, and disk.stet waits for room on the real
+disk.
