@@ -1,7 +1,11 @@
 # Notes
 
 ## Open questions
-None.
+- Should `GET /holders` say more about other members' files? Its ticket gives every holder an `id`
+  and a `name`. But an id is all that a member needs to download a file, so that would open every
+  guaranteed file to every member, against rule 6. For now, both are null for a file that isn't the
+  caller's. Its name could be shown without opening it, if the owner decides that names aren't
+  private.
 
 ## Rules that must always hold
 1. My file isn't removed or changed before its guaranteed date has ended, unless I delete it. Only
@@ -22,6 +26,9 @@ None.
     file stays through it unless I delete it.
 11. An extension is the longest that fits, and never takes room that's guaranteed or offered to
     another file, or held by a reservation that the file doesn't name.
+12. The bytes of a day's holders and `other_bytes` add up to the forecast's `guaranteed` plus
+    `reserved` for that day.
+13. The list of holders never leaves off one that has more bytes than one that it shows.
 
 ## Other rules
 - Days are UTC's, and a guarantee lasts to the end of its last day.
@@ -29,7 +36,13 @@ None.
 - A member's share of the room has no limit, and any member may name an open reservation. An upload
   that names none is kept out of it.
 - Members may work out the sizes, last days and ranks of others' files, but not their ids, names,
-  contents or owners.
+  contents or owners. So among a day's holders, another's file has its place, `bytes` and
+  `last_day`, but a null `id` and `name`, even for an administrator.
+- A day's holders are the files that are guaranteed through it, with offers and uploads under way,
+  and the reservations that have room unused on it. The most bytes come first, then the earlier last
+  day, then a reservation before a file, and then the caller's file before another's.
+- Asking for the holders changes nothing, and isn't a download. An offer that has just lapsed is
+  among them until it's withdrawn, as it's in the forecast, but as nobody's.
 - If only today fits, the offer is for the rest of today.
 - An offer isn't a file yet. It lapses at its `upload_by`, which is never after its guarantee ends.
 - A failed upload can be sent again, from the start and by the same deadline. A later attempt takes
