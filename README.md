@@ -59,6 +59,7 @@ Sizes are in bytes. Days are UTC dates, and a range includes both ends.
 | `DELETE /files/:id` | Deletes your file, or declines your offer |
 | `GET /next-to-go?limit` | Your lingering files, first to go first, with each one's `position` among everyone's. A file goes as soon as uploads of more than its `headroom` bytes have begun |
 | `GET /forecast?from&days` | The `guaranteed`, unused `reserved` and `free` bytes on each of up to 366 days, and the bytes `on_disk` now |
+| `GET /holders?day&limit` | What holds the room on `day` (today unless it's given), most `bytes` first: each `file` that's guaranteed or offered through it, and what's unused of each `reservation`. Each of the `holders` has `kind`, `id`, `name`, `bytes` and `last_day`, but another member's file has a null `id` and `name`. It lists 10, or a `limit` of up to 1,000, and `other_bytes` is the sum of the rest |
 | `GET /reservations` | Those that are open or still to come. While one is open, a file draws on its room by naming its id |
 | `POST /login` `{name, password}`, `POST /logout`, `POST /password` `{old_password, new_password}` | Sessions, by bearer token |
 
@@ -144,5 +145,5 @@ downloads with deletions, and test/longest_extension.sh extends a file by ten ye
 In src/, plan.stet projects disk use and queue.stet ranks lingering files, both on plain values.
 state.stet has the stored data and its rules, promises.stet makes the plan from it, and
 lingering.stet and lingerers.stet make the queue from it and remove files. The routes are in
-accounts, room, offers, extensions, transfers and owners, and disk.stet waits for room on the real
-disk.
+accounts, room, holders, offers, extensions, transfers and owners, and disk.stet waits for room on
+the real disk.

@@ -2,19 +2,10 @@ import tasks
 import server/scenarios { move_clock, Reply, TestClient }
 import ./scenes {
   ask, extend, has_no_room, log_in, march, new_member, raw_head, reserve, resize, send, store,
-  with_server,
+  with_members, with_server,
 }
 
 with scenarios
-
-// The capacity is 1,000, and the scene is given the administrator, Ann and Bob.
-fn with_members(scene: fn(TestClient, TestClient, TestClient)) {
-  with_server(() => {
-    boss = log_in("boss")
-    expect resize(boss, 1_000).status() == 200
-    scene(boss, new_member("ann"), new_member("bob"))
-  })
-}
 
 // Whether the reply guarantees the file through that day of March.
 fn is_through(reply: Reply, day: Int) -> Bool {

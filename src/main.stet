@@ -10,6 +10,7 @@ import server/members
 import server/saved_state
 import ./accounts
 import ./extensions
+import ./holders
 import ./lingering
 import ./offers
 import ./owners
@@ -38,6 +39,7 @@ const store_options = saved_state.Options {
 fn add_routes(edit router: http.Router<Text>) {
   accounts.add_routes(edit router)
   room.add_routes(edit router)
+  holders.add_routes(edit router)
   offers.add_routes(edit router)
   extensions.add_routes(edit router)
   transfers.add_routes(edit router)

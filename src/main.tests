@@ -46,7 +46,8 @@ test "each route keeps members apart" {
     :shared_table("downloads"),
     :shared_reply("GET /forecast"),
     :shared_reply("GET /reservations"),
-    // Positions count everyone's files. privacy.tests checks that they give nothing else away.
+    // These two count everyone's files. privacy.tests checks that they give nothing else away.
+    :shared_reply("GET /holders"),
     :shared_reply("GET /next-to-go"),
   ])
 }

@@ -37,6 +37,12 @@ fn Pool.guaranteed_on(self, day: Day) -> Int {
   @guarantees.sum(guarantee => if guarantee.last_day < day { 0 } else { Int(guarantee.bytes) })
 }
 
+// The part of its reservation that no guarantee is using.
+pub fn Pool.unused_on(self, day: Day) -> Int {
+  room = @reserved else return 0
+  if room.first_day <= day <= room.last_day { max(room.bytes - @guaranteed_on(day), 0) } else { 0 }
+}
+
 // `reserved` is the reserved room that no guarantee is using.
 pub data Usage { guaranteed: Int = 0, reserved: Int = 0 }
 

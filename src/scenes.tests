@@ -12,6 +12,15 @@ pub fn with_server(scene: fn()) {
   })
 }
 
+// The capacity is 1,000, and the scene is given the administrator, Ann and Bob.
+pub fn with_members(scene: fn(TestClient, TestClient, TestClient)) {
+  with_server(() => {
+    boss = log_in("boss")
+    expect resize(boss, 1_000).status() == 200
+    scene(boss, new_member("ann"), new_member("bob"))
+  })
+}
+
 pub fn resize(admin: TestClient, bytes: Int) -> Reply {
   admin.put("/capacity", json.object().put("bytes", bytes).finish())
 }

@@ -1,0 +1,152 @@
+import server/scenarios { anonymous, move_clock, TestClient }
+import ./scenes { ask, extend, march, reserve, resize, send, with_members }
+
+with scenarios
+
+// The name that `reserve` gives a reservation.
+const q = "quarter's end"
+
+fn ask_as(member: TestClient, name: Str, size: Int, days: Int, flood: Str? = none) -> Text {
+  var body = json.object().put("name", name).put("size", size).put("days", days)
+  if flood is some(id) { body = body.put("reservation", id) }
+  member.post("/files", body.finish()).text_at("id")
+}
+
+fn store_as(member: TestClient, name: Str, size: Int, days: Int, flood: Str? = none) -> Text {
+  id = ask_as(member, name, size, days, flood)
+  expect send(member, id, "x".repeat(size)).status() == 200
+  id
+}
+
+// Each holder's name and bytes, as in "a.csv 300, ? 200", and then any other bytes.
+fn listed(member: TestClient, query: Str = "") -> Text {
+  reply = json.parse(member.get("/holders{query}").body)
+  var parts = List<Text>()
+  for holder in reply.at("holders").items() {
+    parts.push("{holder.at("name").opt_text() else "?"} {holder.at("bytes").int()}")
+  }
+
+  other_bytes = reply.at("other_bytes").int()
+  if other_bytes != 0 { parts.push("and {other_bytes}") }
+  parts.join(", ")
+}
+
+fn in_march(day: Int) -> Text { "?day={march(day)}" }
+
+fn holder_json(kind: Str, id: Str, name: Str, bytes: Int, last_day: Int) -> Text {
+  json.object()
+    .put("kind", kind)
+    .put("id", id)
+    .put("name", name)
+    .put("bytes", bytes)
+    .put("last_day", march(last_day))
+    .finish()
+}
+
+test "the holders of the day that wouldn't fit are what's in the way" {
+  with_members((boss, ann, _) => {
+    flood = reserve(boss, 700, 10, 20).text_at("id")
+    a = store_as(ann, "a.csv", size: 200, days: 30)
+    offer = ask(ann, size: 300, days: 30)
+    expect offer.text_at("first_unfit_day") == march(10)
+    expect ann.delete("/files/{offer.text_at("id")}").status() == 204
+
+    reply = ann.get("/holders{in_march(10)}")
+    expect reply.status() == 200 and reply.text_at("day") == march(10)
+    expect reply.json_at("holders.0") == holder_json("reservation", flood, q, 700, last_day: 20)
+    expect reply.json_at("holders.1") == holder_json("file", a, "a.csv", 200, last_day: 31)
+    for day in [10, 20] { expect listed(ann, in_march(day)) == "{q} 700, a.csv 200" }
+    for day in [9, 21, 31] { expect listed(ann, in_march(day)) == "a.csv 200" }
+    expect listed(ann) == "a.csv 200" and ann.get("/holders").text_at("day") == march(1)
+    expect listed(ann, "?day=2027-04-01") == ""
+  })
+}
+
+test "a reservation holds just what's unused of it on that day" {
+  with_members((boss, ann, _) => {
+    flood = reserve(boss, 500, 1, 5).text_at("id")
+    _ = store_as(ann, "a.csv", size: 300, days: 2, flood: flood)
+    expect listed(ann) == "a.csv 300, {q} 200"
+
+    _ = store_as(ann, "b.csv", size: 250, days: 1, flood: flood)
+    expect listed(ann) == "a.csv 300, b.csv 250"
+    expect listed(ann, in_march(3)) == "a.csv 300, {q} 200"
+    expect listed(ann, in_march(4)) == "{q} 500"
+
+    expect boss.delete("/reservations/{flood}").status() == 204
+    expect listed(ann, in_march(3)) == "a.csv 300"
+  })
+}
+
+test "the most bytes come first, then the earlier last day, and then a reservation" {
+  with_members((boss, ann, _) => {
+    _ = reserve(boss, 100, 1, 6)
+    _ = store_as(ann, "a.csv", size: 100, days: 5)
+    _ = store_as(ann, "b.csv", size: 100, days: 2)
+    _ = store_as(ann, "c.csv", size: 400, days: 9)
+    expect listed(ann) == "c.csv 400, b.csv 100, {q} 100, a.csv 100"
+    expect listed(ann, "?limit=4") == listed(ann)
+    expect listed(ann, "?limit=2") == "c.csv 400, b.csv 100, and 200"
+  })
+}
+
+test "an offer holds room, a lingering file holds none, and asking isn't a download" {
+  with_members((_, ann, _) => {
+    a = store_as(ann, "a.csv", size: 400, days: 1)
+    move_clock(48h)
+    b = ask_as(ann, "b.csv", size: 100, days: 2)
+    expect listed(ann) == "b.csv 100"
+    expect ann.get("/holders").text_at("holders.0.last_day") == march(5)
+
+    expect extend(ann, a, days: 5).status() == 200
+    expect listed(ann) == "a.csv 400, b.csv 100"
+    expect ann.get("/holders").text_at("holders.0.last_day") == march(8)
+    expect ann.get("/files/{a}").int_at("recent_downloads") == 0
+
+    expect ann.delete("/files/{b}").status() == 204
+    expect listed(ann) == "a.csv 400"
+  })
+}
+
+test "an empty server has no holders, and a bad question is refused" {
+  with_members((_, ann, _) => {
+    expect ann.get("/holders").body == `{"day":"2027-03-01","holders":[],"other_bytes":0}`
+    expect listed(ann, "?day=9999-12-31&limit=1000") == ""
+
+    passed = ann.get("/holders?day=2027-02-28")
+    expect passed.status() == 400 and passed.text_at("error") == "bad_days"
+    for query in ["day=soon", "limit=0", "limit=1001"] {
+      expect ann.get("/holders?{query}").status() == 400
+    }
+
+    expect anonymous().get("/holders").status() == 401
+  })
+}
+
+test "of 10,000 holders, the largest are listed and the rest are added up" {
+  set_time_limit(120s)
+  with_members((boss, ann, _) => {
+    _ = resize(boss, 1_000_000)
+    for i in 0..10_000 {
+      expect ask(ann, size: if i == 5_000 { 500 } else { 10 }, days: 30).status() == 201
+    }
+
+    expect listed(ann) == "ann.csv 500, {"ann.csv 10, ".repeat(9)}and 99900"
+    expect listed(ann, "?limit=1000") == "ann.csv 500, {"ann.csv 10, ".repeat(999)}and 90000"
+  })
+}
+
+test "another member's file is listed without its id or name, even to an administrator" {
+  with_members((boss, ann, bob) => {
+    _ = store_as(bob, "layoffs.csv", size: 300, days: 4)
+    _ = store_as(ann, "a.csv", size: 200, days: 4)
+    _ = ask_as(bob, "bonuses.csv", size: 200, days: 4)
+    expect listed(ann) == "? 300, a.csv 200, ? 200"
+    expect listed(bob) == "layoffs.csv 300, bonuses.csv 200, ? 200"
+    expect listed(boss) == "? 300, ? 200, ? 200"
+    for outsider in [ann, boss] {
+      expect outsider.get("/holders").json_at("holders.0")
+        == `{"kind":"file","id":null,"name":null,"bytes":300,"last_day":"2027-03-05"}`
+    }
+  })
+}
