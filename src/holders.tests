@@ -1,5 +1,7 @@
+import tasks
 import server/scenarios { anonymous, move_clock, TestClient }
-import ./scenes { ask, extend, march, reserve, resize, send, with_members }
+import ./file { File, ordinary_pool, Stage }
+import ./scenes { ask, extend, march, raw_head, reserve, resize, send, with_members }
 
 with scenarios
 
@@ -148,5 +150,60 @@ test "another member's file is listed without its id or name, even to an adminis
       expect outsider.get("/holders").json_at("holders.0")
         == `{"kind":"file","id":null,"name":null,"bytes":300,"last_day":"2027-03-05"}`
     }
+  })
+}
+
+test "an upload under way holds its room until it lapses, as in the forecast" {
+  with_members((_, ann, _) => {
+    id = ask_as(ann, "a.csv", size: 10, days: 5)
+    _ = scenarios.write("upload", raw_head(ann, "PUT /files/{id}/content", 10) + "x", 1s)
+    expect ann.get("/files/{id}").text_at("status") == "uploading" and listed(ann) == "a.csv 10"
+
+    scenarios.close("upload")
+    move_clock(25h)
+    scenarios.wait(3s)  // for the job that withdraws offers
+    expect listed(ann) == "" and ann.get("/forecast").int_at("days.0.guaranteed") == 0
+  })
+}
+
+test "an offer that has lapsed but isn't withdrawn yet still holds its room, as nobody's" {
+  (now, day) = (Clock.now(), time.date(Clock.now() + 48h))
+  stage = Stage.new_offer(now, day)
+  var state = State { capacity: 100 }
+  state.add_file("a", File {
+    owner: "ann",
+    name: "a.csv",
+    size: 10,
+    guaranteed_through: day,
+    pool: ordinary_pool,
+    stage,
+  })
+
+  hidden = Holder { kind: :file, bytes: 10, last_day: day }
+  expect largest_holders(state, "ann", now, day, 1).holders
+    == [Holder { ..hidden, id: "a", name: "a.csv" }]
+  expect largest_holders(state, "ann", now + 1h, day, 1).holders == [hidden]
+}
+
+test "while others draw on a reservation, each list of holders is of one moment" {
+  with_members((boss, ann, bob) => {
+    flood = reserve(boss, 500, 1, 5).text_at("id")
+    (_, _, lists) = simulate(
+      only: [],
+      () => tasks.all(
+        () => ask_as(ann, "a.csv", size: 300, days: 2, flood: flood),
+        () => ask_as(bob, "b.csv", size: 150, days: 2, flood: flood),
+        () => List.filled_by(3, _ => listed(ann)),
+      ),
+    )
+
+    moments: List<Text> = [
+      "{q} 500",
+      "a.csv 300, {q} 200",
+      "{q} 350, ? 150",
+      "a.csv 300, ? 150, {q} 50",
+    ]
+    for list in lists { expect moments.has(list) }
+    expect listed(ann) == moments[3]
   })
 }

@@ -374,6 +374,61 @@ fn Model.compare_forecast(self, member: TestClient) {
   }
 }
 
+// A holder's kind, id, name, bytes and last day.
+type ModelHolder = (Text, Text?, Text?, Int, Text)
+
+fn Model.holders(self, member: TestClient, day: Int) -> List<ModelHolder> {
+  var holders = List<ModelHolder>()
+  for flood in @floods {
+    inside = @files.filter(file => file.flood == flood.id and day <= file.last_day)
+    unused = flood.bytes - inside.sum(file => file.size)
+    if flood.first_day <= day <= flood.last_day and unused > 0 {
+      holders.push(("reservation", flood.id, "flood", unused, date_of(flood.last_day)))
+    }
+  }
+
+  for file in @files.filter(file => day <= file.last_day) {
+    holders.push(
+      if file.owner == member.name {
+        ("file", file.id, "{file.owner}.csv", file.size, date_of(file.last_day))
+      } else {
+        ("file", none, none, file.size, date_of(file.last_day))
+      }
+    )
+  }
+
+  holders
+}
+
+// Those with the same rank may come in any order.
+fn rank(holder: ModelHolder) -> (Int, Text, Bool, Bool) {
+  (kind, id, _, bytes, last_day) = holder
+  (-bytes, last_day, kind == "file", id is none)
+}
+
+fn Model.compare_holders(self, member: TestClient, day: Int, limit: Int) {
+  reply = json.parse(member.get("/holders?day={date_of(day)}&limit={limit}").body)
+  var left = @holders(member, day), shown = List<ModelHolder>()
+  expected_ranks = left.map(rank).sorted()
+  for each in reply.at("holders").items() {
+    holder: ModelHolder = (
+      each.at("kind").text(),
+      each.at("id").opt_text(),
+      each.at("name").opt_text(),
+      each.at("bytes").int(),
+      each.at("last_day").text(),
+    )
+    expect left.has(holder)
+    _ = left.remove(left.find(holder) else panic("it's there"))
+    shown.push(holder)
+  }
+
+  other_bytes = reply.at("other_bytes").int()
+  expect shown.map(rank) == expected_ranks.first_items(limit)
+  expect other_bytes == left.sum(holder => holder.3)
+  expect shown.sum(holder => holder.3) + other_bytes == @guaranteed(day) + @reserved(day)
+}
+
 test "the server does what the model does for four weeks" (seed: u64) {
   set_time_limit(120s)
   with_server(() => {
@@ -384,6 +439,7 @@ test "the server does what the model does for four weeks" (seed: u64) {
       model.take_step(edit rng, admin, members)
       for member in members { model.compare_files(member) }
       model.compare_forecast(members[0])
+      model.compare_holders(members[rng.below(2)], model.today() + rng.below(8), 1 + rng.below(6))
     }
   })
 }

@@ -75,3 +75,16 @@ test "no reply to anyone else has a file's id" {
     }
   })
 }
+
+// Ids sort by when they were made, so a place among ties could tell part of one.
+test "a hidden file's place among the holders doesn't depend on its id" {
+  hidden_at = each(0..3)
+  with_server(() => {
+    (ann, bo) = (new_member("ann"), new_member("bo"))
+    for i in 0..3 {
+      _ = store(if i == hidden_at { ann } else { bo }, size: 10, days: 1)
+    }
+
+    expect bo.get("/holders").json_at("holders.2.id") == "null"
+  })
+}
