@@ -142,8 +142,8 @@ downloads with deletions, and test/longest_extension.sh extends a file by ten ye
 
 ## The code
 
-In src/, plan.stet projects disk use and queue.stet ranks lingering files, both on plain values.
-state.stet has the stored data and its rules, promises.stet makes the plan from it, and
-lingering.stet and lingerers.stet make the queue from it and remove files. The routes are in
-accounts, room, holders, offers, extensions, transfers and owners, and disk.stet waits for room on
-the real disk.
+In src/, plan.stet projects disk use, queue.stet ranks lingering files and shortlist.stet ranks a
+day's holders, all on plain values. state.stet has the stored data and its rules, promises.stet
+makes the plan from it, and lingering.stet and lingerers.stet make the queue from it and remove
+files. The routes are in accounts, room, holders, offers, extensions, transfers and owners, and
+disk.stet waits for room on the real disk.
