@@ -39,6 +39,8 @@ fn Pool.guaranteed_on(self, day: Day) -> Int {
 
 // The part of its reservation that no guarantee is using.
 pub fn Pool.unused_on(self, day: Day) -> Int {
+  claim result == needed(self, day) - promised(@guarantees, day)
+
   room = @reserved else return 0
   if room.first_day <= day <= room.last_day { max(room.bytes - @guaranteed_on(day), 0) } else { 0 }
 }

@@ -64,9 +64,9 @@ spec fn loads_as_extended(before: State, after: State, id: Text, day: Int) -> Bo
   others_keep_room and if kept_on(was, day) == 0 { added == as_new_file } else { added <= 0 }
 }
 
-spec fn key_of(file: File) -> (Int, Text) { (file.guaranteed_through.day_number(), file.pool) }
+pub spec fn key_of(file: File) -> (Int, Text) { (file.guaranteed_through.day_number(), file.pool) }
 
-spec fn sizes_with_key(state: State, key: (Int, Text)) -> Int {
+pub spec fn sizes_with_key(state: State, key: (Int, Text)) -> Int {
   state.files.entries().sum(((_, file)) => if key_of(file) == key { file.size } else { 0 })
 }
 
@@ -128,6 +128,7 @@ fn State.empty_pools(self, today: Date, named: Text) -> Map<Text, Pool> {
 
 // These two step through the keys of the index of guarantees, and skip none.
 fn State.first_key_from(self, today: Date) -> (Int, Text)? {
+  claim if result is some(first) { first.0 >= today.day_number() }
   claim every id: Text {
     if @files.row(id) is some(file) and key_of(file).0 >= today.day_number() {
       result is some(first) and first <= key_of(file)
@@ -157,9 +158,22 @@ pub spec fn is_true_on(state: State, plan: Plan, day: Int) -> Bool {
     and every pool in plan.pools { matches_rows(state, pool, day) }
 }
 
-spec fn matches_rows(state: State, pool: Pool, day: Int) -> Bool {
+pub spec fn matches_rows(state: State, pool: Pool, day: Int) -> Bool {
   promised(pool.guarantees, day) == state.guaranteed_in(pool.id, day)
     and set_aside(pool.reserved, day) == state.reserved_for(pool.id, day)
+}
+
+// Whether each of a pool's guarantees stands for its files that end on one day, from `today` on.
+pub spec fn has_own_totals(state: State, pool: Pool, today: Int) -> Bool {
+  every each in pool.guarantees {
+    today <= each.last_day
+      and (not state.has_true_totals()
+        or each.bytes == sizes_with_key(state, (each.last_day, pool.id)))
+  }
+}
+
+pub spec fn has_guarantee_for(pool: Pool, file: File) -> Bool {
+  pool.id == file.pool and any each in pool.guarantees { each.last_day == key_of(file).0 }
 }
 
 // All that's promised for today or later. It says nothing true of earlier days. It has the pool
@@ -169,6 +183,19 @@ pub fn State.plan(self, today: Date, including: Text = ordinary_pool) -> Plan {
   claim if @has_true_totals() {
     every day: Int {
       if day >= today.day_number() { is_true_on(self, result, day) }
+    }
+  }
+
+  claim every pool in result.pools { has_own_totals(self, pool, today.day_number()) }
+  claim every id: Text {
+    if @files.row(id) is some(file) and key_of(file).0 >= today.day_number() {
+      any pool in result.pools { has_guarantee_for(pool, file) }
+    }
+  }
+
+  claim every id: Text {
+    if @reserved_for(id, today.day_number()) > 0 {
+      any pool in result.pools { pool.id == id }
     }
   }
 
@@ -189,6 +216,16 @@ pub fn State.plan(self, today: Date, including: Text = ordinary_pool) -> Plan {
         if day >= today.day_number() {
           promised_in(pools, id, day) == guaranteed_before(self, next, id, day)
         }
+      }
+    }
+
+    invariant if next is some(first) { first.0 >= today.day_number() }
+    invariant every _, pool in pools { has_own_totals(self, pool, today.day_number()) }
+    invariant every id: Text {
+      if @files.row(id) is some(file)
+          and key_of(file).0 >= today.day_number()
+          and is_before(file, next) {
+        pools.get(file.pool) is some(pool) and has_guarantee_for(pool, file)
       }
     }
 

@@ -14,7 +14,26 @@ pub type Shortlist {
   pub readonly limit: Limit,
   pub readonly shown: List<Holder> = [],
   pub readonly other_bytes: Int = 0,
+  pub readonly left_off: ProofOnly<List<Holder>> = proof_only([]),
 }
+  claim @shown.size <= @limit and @shown.sorted(ranks_higher)
+  claim @other_bytes == @left_off.sum(holder => holder.bytes)
+
+  // A holder is left off only if the list is full, of holders that have at least as many bytes.
+  claim every other in @left_off {
+    @shown.size == @limit and every holder in @shown { other.bytes <= holder.bytes }
+  }
+
+// The claims' own definition of the order.
+pub spec fn ranks_higher(a: Holder, b: Holder) -> Bool {
+  if a.bytes != b.bytes { return a.bytes > b.bytes }
+  if a.last_day != b.last_day { return a.last_day < b.last_day }
+  if a.kind != b.kind { a.kind == :reservation } else { a.id is not none and b.id is none }
+}
+
+pub spec fn Shortlist.added(self) -> [Holder] { @shown + @left_off }
+
+pub spec fn Shortlist.total(self) -> Int { @shown.sum(holder => holder.bytes) + @other_bytes }
 
 pub fn Shortlist.new(limit: Limit) -> Shortlist { Shortlist { limit } }
 
@@ -26,7 +45,15 @@ fn comes_before(a: Holder, b: Holder) -> Bool {
 }
 
 pub fn Shortlist.add(edit self, take holder: Holder) {
+  claim is_permutation(@added(), (old self).added() + [old holder])
+  claim @total() == (old self).total() + (old holder).bytes
+  claim @limit == old @limit
+
   at = @shown.partition_point(each => not comes_before(holder, each))
   @shown.insert(at, holder)
-  if @shown.size > @limit { @other_bytes += @shown.remove(@limit).bytes }
+  if @shown.size > @limit {
+    last = @shown.remove(@limit)
+    @other_bytes += last.bytes
+    @left_off = proof_only(@left_off + [last])
+  }
 }
