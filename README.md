@@ -41,6 +41,9 @@ can fill the disk or memory before the capacity is reached.
     tag=$(curl -fs -H "$ann" -H 'If-None-Match: *' $api/files/$id/content -w '%header{etag}')
     curl -f -H "$ann" -H "If-Range: $tag" $api/files/$id/content -C - -o sales.csv
 
+    # She sees what's in the way on the tenth day.
+    curl -s -H "$ann" "$api/holders?day=$(day 10)" | jq -c '.holders[] | {kind, name, bytes}'
+
     # The flood is called off, so she asks for her 30 days again, and gets them under the same id.
     curl -H "$boss" $api/reservations/$(echo "$flood" | jq -r .id) -X DELETE
     curl -s -H "$ann" $api/files/$id/extend --json '{"days": 30}' | jq .guaranteed_through
@@ -120,10 +123,20 @@ The amount of empty room, the order of ties, that no file is queued twice, and t
 free enough room are only tested. So are which downloads count, saving their counts or taking one
 back, and that an upload that's refused for its headers removes nothing.
 
-**Proved of privacy:** `GET /files` and `GET /next-to-go` list only your own files, and the lookup
-behind showing, uploading, extending and deleting one finds only your own. That nothing else in a
-reply gives away a file's id, name, contents or owner is only tested, mostly by playing a scene with
-two different secrets and comparing what others are sent.
+**Proved of a day's holders,** against all the stored files and reservations:
+- Their bytes and `other_bytes` add up to that day's guarantees and unused reservations.
+- Each is a file that's guaranteed through that day or a reservation with room unused on it, with
+  the right bytes and last day, and they're in order.
+- One is left off only if the list is at its `limit`, and has none with fewer bytes.
+
+That the forecast's reply has the same total, and that your own files do show their ids and names,
+are only tested.
+
+**Proved of privacy:** `GET /files` and `GET /next-to-go` list only your own files, `GET /holders`
+gives a file's id and name only if it's yours, and the lookup behind showing, uploading, extending
+and deleting one finds only your own. That nothing else in a reply gives away a file's id, name,
+contents or owner is only tested, mostly by playing a scene with two different secrets and comparing
+what others are sent.
 
 **Checked at each change,** which is refused otherwise: that the files on disk fit, and that no
 offer or extension takes a member over 10,000 offers, uploads and guaranteed files.
@@ -138,7 +151,8 @@ disk faults and simultaneous callers.
 Generated weeks with two members, failed uploads, extensions, ranges and restarts are compared with
 a plain model. Three overlapping uploads are tried in every order of their changes. On the built
 server, test/huge_file.sh uploads, resumes and breaks off 2 GiB, test/deletion_race.sh races 3,600
-downloads with deletions, and test/longest_extension.sh extends a file by ten years at the limits.
+downloads with deletions, test/longest_extension.sh extends a file by ten years at the limits, and
+test/many_holders.sh lists the largest of 30,100 holders.
 
 ## The code
 
