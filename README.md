@@ -80,8 +80,8 @@ NOTES.md has the finer rules.
 
 The proofs take the store's word for how its tables work, and go by the machine's clock. Those about
 capacity also suppose that the totals in the store's indexes are right, which is only tested. They
-stop at the record that a reply is made from: signing in, reading a request, a handler's passing on
-the caller and the time, and sending the reply are only tested.
+cover how an answer is worked out, and not the HTTP around it. Signing in, reading a request, passing
+on who asked for what and when, and sending the reply are only tested.
 
 **Proved of every route and job,** and also checked at each change:
 - None removes or changes an uploaded file's record before its guaranteed day has ended, except that
@@ -94,12 +94,12 @@ the caller and the time, and sending the reply are only tested.
 - An offer fits on each of its days, and is the longest that does, up to what was asked for. A
   shorter one names the first day that wouldn't fit, and a file gets `no_room` only if today doesn't
   fit. The guarantee that's saved is the one in the reply.
-- A file that stays within a reservation's unused room and its days gets its whole lifetime, as long
-  as those days were within capacity before.
+- A file that names a reservation, and stays within its unused room and its days, gets its whole
+  lifetime, as long as those days were within capacity before.
 
-**Proved of extensions,** against the same:
-- Only the owner of an uploaded file gets one, and only in the file's own reservation, or in one
-  that's open today if the file has none that's still to end.
+**Proved of extensions,** against all the stored files and reservations:
+- Only the owner of an uploaded file gets one. A reservation that it names has to be open today, and
+  a file can't leave its own for another until that has ended or been canceled.
 - It fits on each day that it adds, and is the longest that does, up to what was asked for. A
   shorter one names the next day, which wouldn't fit, and only a lingering file that doesn't fit
   today gets `no_room`. The date that's saved is the one in the reply, and is never earlier.
@@ -111,17 +111,18 @@ Which error a refused one gets, and that the file's downloads go on, are only te
 **Proved of lingering files:**
 - The queue has every lingering file and no other, with fewer recent downloads per byte first. A
   file's headroom is the empty room plus the files ahead of it.
-- Making room removes just the files whose headroom in that queue is less than the bytes to come, up
-  to 1,000 in one change. That's an offer's size as its upload begins, or 0 when the capacity
-  changes, and room is made at no other time. No guaranteed file goes that way, not even the
-  uploader's own.
+- As an upload begins, it removes just the files whose headroom is less than its size, 1,000 at a
+  time. A change of capacity removes just those whose headroom it takes below 0. Neither removes a
+  guaranteed file, not even the uploader's own.
 - `GET /next-to-go` shows your files at their places in the same queue, and leaves none out, up to
   its `limit`.
 - A download that's counted is recent on that day and the six after.
 
-The amount of empty room, the order of ties, that no file is queued twice, and that the removals
-free enough room are only tested. So are which downloads count, saving their counts or taking one
-back, and that an upload that's refused for its headers removes nothing.
+These are only tested:
+- that nothing else removes a lingering file, unless its owner deletes it
+- that an upload gets all the room that it needs, and removes nothing if it's refused for its headers
+- the amount of empty room, the order of ties, and that no file is queued twice
+- which downloads count, and saving their counts or taking one back
 
 **Proved of a day's holders,** against all the stored files and reservations:
 - Their bytes and `other_bytes` add up to that day's guarantees and unused reservations.
@@ -129,8 +130,9 @@ back, and that an upload that's refused for its headers removes nothing.
   the right bytes and last day, and they're in order.
 - One is left off only if the list is at its `limit`, and has none with fewer bytes.
 
-That the forecast's reply has the same total, and that your own files do show their ids and names,
-are only tested.
+That the forecast's reply has the same total, that your own files do show their ids and names, and
+that each holder is counted just once are only tested. The proofs can't tell apart other members'
+files that have the same size and last day.
 
 **Proved of privacy:** `GET /files` and `GET /next-to-go` list only your own files, `GET /holders`
 gives a file's id and name only if it's yours, and the lookup behind showing, uploading, extending
@@ -141,12 +143,14 @@ what others are sent.
 **Checked at each change,** which is refused otherwise: that the files on disk fit, and that no
 offer or extension takes a member over 10,000 offers, uploads and guaranteed files.
 
-**Only tested,** besides those: the forecast, the deadlines on offers, who can download what, which
-bytes a range gets, which files count toward the 10,000, and that a refused reservation or capacity
-names the *first* day that wouldn't fit. The proofs count the sizes in files' records, so everything
-about the real disk is only tested too: that just a removed file's downloads are broken off or get
-404, that an upload waits for removed bytes to be freed, and that files and offers survive crashes,
-disk faults and simultaneous callers.
+**Only tested,** besides those: adding and removing members, the forecast, that an offer stays until
+its deadline and then lapses, who can download what, which bytes a range gets, which files count
+toward the 10,000, and that a refused reservation or capacity names the *first* day that wouldn't
+fit.
+
+The proofs count the sizes in files' records, so everything about the real disk is only tested too:
+that just a removed file's downloads are broken off or get 404, that an upload waits for removed
+bytes to be freed, and that files and offers survive crashes, disk faults and simultaneous callers.
 
 Generated weeks with two members, failed uploads, extensions, ranges and restarts are compared with
 a plain model. Three overlapping uploads are tried in every order of their changes. On the built
