@@ -66,3 +66,75 @@ All of it ran on the built server, with that process's clock shifted to pass the
 - A file of 12 GiB, uploaded, downloaded and resumed.
 
 A disk that's really full wasn't tried.
+
+## 2027-01-08, a second review, at b737fea
+
+The code hasn't changed since the review above, so its two bugs are still open.
+
+### Bugs
+
+**1. README.md's download command silently splices two different exports.**
+
+- Input: Ann stores `north,12345` as sales.csv, and saves it with the two commands under "These save
+  it, or resume a copy that was broken off". She stores the next export, `south,9876500`, also as
+  sales.csv, and runs the same commands with its id, in the same folder.
+- Right answer: sales.csv holds `south,9876500`, or the command fails. README.md says that these
+  commands save the file, NOTES.md makes them the way to resume, and rule 8 is that a download that
+  ends normally has exactly the bytes asked for.
+- What it did: curl exited with 0 and no warning, and sales.csv held `north,1234500`. That's the old
+  export with the new one's tail, and has the right size. If the new one was no longer than the old,
+  curl failed with 416. The server answered each request correctly, and its own copy isn't harmed.
+
+**2. A `PUT` with no body is refused, but still ends the upload under way and removes files.**
+
+- Input: Ann is offered 50 bytes, and has sent 49 of them. She runs
+  `curl -X PUT -H "$ann" $api/files/$id/content` with no file, which sends neither `Content-Length`
+  nor `Transfer-Encoding`. Then her last byte arrives.
+- Another input: the capacity is 100, and Bob's file of 100 is lingering. Ann is offered 100, and
+  runs that command.
+- Right answer: 400 `wrong_size` and no change, so her upload gets 200 and Bob's file stays. Those
+  headers already say that the body is empty, and by NOTES.md an upload that's refused for its
+  headers "removes no file and takes over from no other attempt". With `Content-Length: 0`, which
+  means the same, that's what happens.
+- What it did: 400 `wrong_size`, but her real upload got 409 `abandoned`. In the other case Bob's
+  file was gone, and her offer had become `uploading`.
+
+### For the owner to decide
+
+NOTES.md allows each of these, or doesn't rule it out. Each was tried, and could hurt a user.
+
+- **A file that a reservation cut short can go before its owner can name that reservation.** With a
+  capacity of 1,000, Q reserved 900 from day 10, so Ann's 200 bytes got 9 days. On day 9, extending
+  into Q got 409 `reservation_not_open`. A second into day 10, an upload of 150 removed her file,
+  which was ahead of another of 700 in the queue. Q still had 750 unused.
+- **Downloaded lingering files refuse uploads before memory is full.** With `STET_MEMORY=128M`,
+  100,000 files of 10 bytes, each downloaded once, lingered and filled the capacity. An offered upload
+  of 10 bytes got 503 "low on memory" three times in 30 s, and so did `GET /next-to-go`. A restart
+  cured it. With 90,000 both worked, and the 507 that NOTES.md allows came only at 120,000.
+- **Changing your password breaks off your downloads,** even one on the session that changed it. So
+  does a pause of 75 s in reading. Neither README.md nor NOTES.md says so.
+- **One upload that the disk can't hold slows other members' uploads.** With the capacity set above
+  the disk's free room, it got 507 and stayed `uploading`. Another member's one-byte upload then took
+  7 s, and so did one 20 hours later.
+- **Damage to the data folder can go unnoticed.** With the journal's contents cut to half, the server
+  logged that and started, and 13 of 20 guaranteed files got 404. With data/blobs missing it started
+  too, and `/healthz` got 200 while every download got 503. README.md says nothing of backups.
+
+### What else was tried, and was right
+
+All of it ran on the built server, with that process's clock shifted to pass the days.
+
+- Upgrading data from each of the three earlier layouts, with lingering files, a reservation, an
+  offer and a half-sent upload in it.
+- A second server on the same folder, a journal that was emptied, removed or altered (it won't
+  start), data/blobs behind a link, a stored file replaced by another or by a link, a write that
+  fails partway through an upload (507), and SIGTERM during transfers.
+- 1,000 downloads of 64 MiB at once, 300 uploads of 8 MiB at once, and transfers that trickle for two
+  minutes.
+- 30 odd names for members, about 30 odd or doubled headers on uploads, HTTP/1.0, a retry that
+  overtakes a stalled upload under one idempotency key, and another member's `from`.
+- 100 reservations with 14,600 offers that each differ in last day or reservation. An offer took
+  33 ms, and they all lapsed within 2 s.
+- Full memory, when members could still log in and download, and the server could restart.
+
+A disk that's really full still wasn't tried, and nor was restoring a backup.
