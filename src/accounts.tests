@@ -1,4 +1,4 @@
-import server/scenarios { anonymous }
+import server/scenarios { anonymous, TestClient }
 import ./scenes { login_of, new_member, with_server }
 
 with scenarios
@@ -23,5 +23,38 @@ test "a member replaces the password that they were given" {
     expect new_member("ann").post("/password", change).status() == 200
     expect anonymous().post("/login", login_of("ann")).status() == 401
     expect anonymous().post("/login", `{"name":"ann","password":"only ann knows"}`).status() == 200
+  })
+}
+
+fn remove(admin: TestClient, name: Str) -> Int {
+  admin.delete("/members/{name.percent_encode()}").status()
+}
+
+test "a member who is named by an email address can be shut out, and their file stays" {
+  with_server(() => {
+    (boss, ann, bob) = (scenes.log_in("boss"), new_member("ann"), new_member("bob@example.com"))
+    id = scenes.store(bob, size: 10, days: 5)
+    scenarios.kill()
+    scenarios.start([])
+
+    expect ann.delete("/members/bob@example.com").status() == 403
+    expect boss.delete("/members/bob@example.com").status() == 204
+    expect boss.delete("/members/bob@example.com").status() == 404
+    expect bob.get("/files").status() == 401
+    expect anonymous().post("/login", login_of("bob@example.com")).status() == 401
+    expect ann.get("/files/{id}/content").body == "x".repeat(10)
+    expect boss.post("/members", login_of("bob@example.com")).status() == 201
+  })
+}
+
+test "a member is removed by their percent-encoded name" {
+  with_server(() => {
+    boss = scenes.log_in("boss")
+    for name in ["Bob.Smith@corp.example", "bob@corp", "bob+x@example.com", "Bob Smith"] {
+      expect boss.post("/members", login_of(name)).status() == 201
+      expect remove(boss, name) == 204
+    }
+
+    expect remove(boss, "nobody@example.com") == 404
   })
 }
