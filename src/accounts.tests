@@ -1,4 +1,5 @@
-import server/scenarios { anonymous, TestClient }
+import json
+import server/scenarios { anonymous, as_user, TestClient }
 import ./scenes { login_of, new_member, with_server }
 
 with scenarios
@@ -56,5 +57,35 @@ test "a member is removed by their percent-encoded name" {
     }
 
     expect remove(boss, "nobody@example.com") == 404
+  })
+}
+
+// Texts that a name, an address or a path might treat specially.
+fn odd_pieces() -> List<Text> {
+  ascii = List.filled_by(95, i => "{Char(u8(32 + i))}")
+  ascii + ["..", "%2F", "%40", "É", "İ", "ß", "ς", "売", "x".repeat(50), "x".repeat(64)]
+}
+
+test "anyone whom the administrator can add, the administrator can shut out" {
+  set_time_limit(120s)
+  shape = each("_", "a_b", "_@example.com", "Bob@a_b.example")
+  with_server(() => {
+    boss = scenes.log_in("boss")
+    var added = 0
+    for piece in odd_pieces() {
+      name = shape.replace("_", piece)
+      login = json.object().put("name", name).put("password", "a long password").finish()
+      answer = boss.post("/members", login)
+      if answer.status() == 400 and answer.text_at("error") == "bad_name" { continue }
+      expect (name, answer.status()) == (name, 201)
+      added += 1
+
+      member = as_user("member").with_login(anonymous().post("/login", login))
+      expect (name, remove(boss, name)) == (name, 204)
+      expect (name, member.get("/files").status()) == (name, 401)
+      expect (name, anonymous().post("/login", login).status()) == (name, 401)
+    }
+
+    expect added >= 100
   })
 }
