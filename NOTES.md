@@ -29,6 +29,7 @@
 12. The bytes of a day's holders and `other_bytes` add up to the forecast's `guaranteed` plus
     `reserved` for that day.
 13. The list of holders never leaves off one that has more bytes than one that it shows.
+14. Anyone whom the administrator can add, the administrator can shut out.
 
 ## Other rules
 - Days are UTC's, and a guarantee lasts to the end of its last day.

@@ -70,7 +70,7 @@ Sizes are in bytes. Days are UTC dates, and a range includes both ends.
 |-|-|
 | `PUT /capacity` `{bytes}` | Sets the capacity |
 | `POST /reservations` `{name, bytes, first_day, last_day}`, `DELETE /reservations/:id` | Reserves room, or gives it back |
-| `POST /members` `{name, password}`, `DELETE /members/:name` | Adds or removes a member |
+| `POST /members` `{name, password}`, `DELETE /members/:name` | Adds or removes a member. A name may be an email address, and is percent-encoded in the path |
 
 An error is `{error, message}`. A file that doesn't fit even today gets 409 `no_room` with a
 `first_unfit_day`, and so does a reservation or a capacity that would break an earlier promise.

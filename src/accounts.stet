@@ -31,7 +31,8 @@ fn add_member(admin: Staff<Text>, request: Request, new: NewMember) -> Response 
 // Their files stay, since only an owner can end a guarantee.
 fn remove_member(admin: Staff<Text>, request: Request, name: Str) -> Response {
   database.write(request, admin, (_, tx) => {
-    member = error.found(tx.members.by_name(name))
+    // `by_name` skips a name with an @ until that address is confirmed, which none is here.
+    member = error.found(tx.members.any_by_name(name))
     members.remove_account(edit tx, member.id, members.as_staff(admin), database)
     http.empty(204)
   })
