@@ -1,11 +1,7 @@
 # Notes
 
 ## Open questions
-- Should `GET /holders` say more about other members' files? Its ticket gives every holder an `id`
-  and a `name`. But an id is all that a member needs to download a file, so that would open every
-  guaranteed file to every member, against rule 6. For now, both are null for a file that isn't the
-  caller's. Its name could be shown without opening it, if the owner decides that names aren't
-  private.
+None.
 
 ## Rules that must always hold
 1. My file isn't removed or changed before its guaranteed date has ended, unless I delete it. Only
@@ -38,7 +34,7 @@
   that names none is kept out of it.
 - Members may work out the sizes, last days and ranks of others' files, but not their ids, names,
   contents or owners. So among a day's holders, another's file has its place, `bytes` and
-  `last_day`, but a null `id` and `name`, even for an administrator.
+  `last_day`, but a null `id` and `name`, even for an administrator. The owner has decided that.
 - A day's holders are the files that are guaranteed through it, with offers and uploads under way,
   and the reservations that have room unused on it. The most bytes come first, then the earlier last
   day, then a reservation before a file, and then the caller's file before another's.
