@@ -89,6 +89,48 @@ test "an upload that's refused for its headers removes no file, and stops no oth
   })
 }
 
+// Sends an upload with these lines in place of its Content-Length.
+fn send_framed(member: TestClient, id: Str, framing: Str, body: Str) -> Text {
+  head = raw_head(member, "PUT /files/{id}/content", size: 0)
+  request = head.replace("content-length: 0\r\n", framing) + body
+  reply = scenarios.write_bytes_until("framed", request, 1m, got => got.bytes().contains("}"))
+  scenarios.close("framed")
+  reply.bytes().utf8_lossy()
+}
+
+fn is_wrong_size(reply: Str) -> Bool {
+  reply.starts_with("HTTP/1.1 400") and reply.contains(`"error":"wrong_size"`)
+}
+
+test "an upload with no body leaves the one under way alone" {
+  with_server(() => {
+    ann = new_member("ann")
+    id = ask(ann, size: 50, days: 1).text_at("id")
+    scenes.send_all_but_last_byte(ann, id, size: 50)
+    expect is_wrong_size(send_framed(ann, id, framing: "", body: ""))
+    expect scenes.send_last_byte(id) == "HTTP/1.1 200 OK"
+  })
+}
+
+test "an upload with no body doesn't begin its offer, and a chunked one does" {
+  with_server(() => {
+    (ann, bob) = (new_member("ann"), new_member("bob"))
+    old_id = store(bob, size: 100, days: 1)
+    move_clock(48h)
+    offer = ask(ann, size: 100, days: 1)
+    id = offer.text_at("id")
+
+    expect is_wrong_size(send_framed(ann, id, framing: "", body: ""))
+    shown = ann.get("/files/{id}")
+    expect shown.text_at("status") == "offered"
+    expect shown.text_at("upload_by") == offer.text_at("upload_by")
+    expect bob.get("/files/{old_id}").text_at("status") == "lingering"
+
+    expect send_large(ann, id, is_chunked: true, size: 100) == "HTTP/1.1 200 OK"
+    expect bob.get("/files/{old_id}").status() == 404
+  })
+}
+
 const upload_headers: List<Text> = [
   "content-digest", "content-encoding", "content-range", "content-type", "idempotency-key",
   "if-match", "range", "tus-resumable", "upload-complete", "upload-draft-interop-version",
