@@ -176,6 +176,43 @@ test "whatever its headers, an upload either is stored or changes no file" {
   })
 }
 
+// Ways to say how long a body is, each with what follows the head. Where that's a body, it's "x".
+const framings: List<(Text, Text)> = [
+  ("", ""),
+  ("connection: close\r\n", ""),
+  ("content-type: text/csv\r\n", ""),
+  ("content-length:\r\n", ""),
+  ("content-length: 0\r\n", ""),
+  ("content-length: 00\r\n", ""),
+  ("content-length: -1\r\n", ""),
+  ("content-length: 2\r\n", ""),
+  ("content-length: 99999999999999999999\r\n", ""),
+  ("content-length: 1\r\n", "x"),
+  ("content-length: 01\r\n", "x"),
+  ("content-length: 1\r\ncontent-length: 0\r\n", "x"),
+  ("transfer-encoding:\r\n", ""),
+  ("transfer-encoding: identity\r\n", ""),
+  ("transfer-encoding: chunked\r\n", "1\r\nx\r\n0\r\n\r\n"),
+  ("transfer-encoding: gzip, chunked\r\n", "1\r\nx\r\n0\r\n\r\n"),
+  ("transfer-encoding: chunked\r\ncontent-length: 0\r\n", "1\r\nx\r\n0\r\n\r\n"),
+]
+
+test "however its body is framed, an upload either is stored or changes no file" {
+  (framing, body) = each(framings)
+  has_begun = each(false, true)
+  with_server(() => {
+    boss = log_in("boss")
+    _ = store(boss, size: 100, days: 1)
+    move_clock(48h)
+    id = ask(boss, size: 1, days: 1).text_at("id")
+    if has_begun { scenes.send_all_but_last_byte(boss, id, size: 1) }
+
+    before = scenarios.stored_rows("files")
+    is_stored = send_framed(boss, id, framing, body).starts_with("HTTP/1.1 200")
+    expect (scenarios.stored_rows("files") != before) == is_stored
+  })
+}
+
 test "an upload that has begun has a day to finish" {
   with_server(() => {
     ann = new_member("ann")
