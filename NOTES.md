@@ -73,6 +73,7 @@ None.
 - An upload also waits for its owner's removed files to be freed, for up to its deadline.
 - An upload that's refused for its headers hasn't begun, so it removes no file and takes over from
   no other attempt. The body has to be the whole file, and not a form, a part or an encoding of it.
+  With neither `Content-Length` nor `Transfer-Encoding` it's empty, and gets 400 `wrong_size`.
 - A capacity that would remove over 1,000 files at once gets 409 `too_steep`. Lower it in steps.
 - When a file is removed, its downloads are broken off within 5 s, short of their `Content-Length`.
   A download doesn't keep a file from going, and isn't broken off because the guarantee has ended.

@@ -47,7 +47,7 @@ fn upload(
   // Beginning removes files and takes over from an earlier attempt. So what `attachments.receive`
   // would refuse for its headers has to be refused first.
   file = access.own_file(database.state(), caller.id, id, Clock.now())
-  check_size(file, body.content_length)
+  check_size(file, if request.has_body() { body.content_length } else { 0 })
   if answer_if_repeat(caller, edit out, request, file.size) { return }
   check_body_is_whole_file(request)
 
