@@ -89,3 +89,18 @@ test "anyone whom the administrator can add, the administrator can shut out" {
     expect added >= 100
   })
 }
+
+test "an upload outlasts 100 more logins, and logging out ends just that session" {
+  with_server(() => {
+    first = new_member("ann")
+    id = scenes.ask(first, size: 50, days: 1).text_at("id")
+    scenes.send_all_but_last_byte(first, id, size: 50)
+    later = List.filled_by(100, _ => scenes.log_in("ann"))
+    expect scenes.send_last_byte(id) == "HTTP/1.1 200 OK"
+
+    expect first.get("/files").status() == 200
+    expect first.post("/logout", "").status() == 204
+    expect first.get("/files").status() == 401
+    expect later[99].get("/files").status() == 200
+  })
+}

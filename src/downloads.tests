@@ -122,6 +122,22 @@ test "a download outlasts its file's guarantee, and an upload that doesn't need 
   })
 }
 
+test "a download outlasts 100 more logins, but not its own session" {
+  with_server(() => {
+    _ = resize(log_in("boss"), large_size)
+    (ann, leaver) = (new_member("ann"), log_in("ann"))
+    id = store(ann, large_size, days: 1)
+    stall("ann", ann, id)
+    stall("leaver", leaver, id)
+
+    expect leaver.post("/logout", "").status() == 204
+    for _ in 0..100 { _ = log_in("ann") }
+    wait(31s)  // Sessions are looked at again every 30 s.
+    expect finish_reading("ann") == :whole
+    expect finish_reading("leaver") == :broken_off
+  })
+}
+
 test "a download goes on while its file is extended" {
   with_server(() => {
     (ann, bob) = (new_member("ann"), new_member("bob"))
