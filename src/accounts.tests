@@ -104,3 +104,53 @@ test "an upload outlasts 100 more logins, and logging out ends just that session
     expect later[99].get("/files").status() == 200
   })
 }
+
+fn is_signed_in(session: TestClient) -> Bool { session.get("/files").status() == 200 }
+
+test "a member keeps 1,000 sessions, and each login beyond that ends one that's been left idle" {
+  set_time_limit(120s)
+  in_use_every = each(2, 100)
+  with_server(() => {
+    (bob, oldest) = (new_member("bob"), new_member("ann"))
+    sessions = [oldest] + List.filled_by(999, _ => scenes.log_in("ann"))
+    expect sessions.count(is_signed_in) == 1_000
+
+    scenarios.wait(1h)
+    in_use = List.filled_by(1_000 / in_use_every, i => copy sessions[i * in_use_every])
+    expect in_use.all(is_signed_in)
+    later = List.filled_by(20, _ => scenes.log_in("ann"))
+    expect in_use.all(is_signed_in) and later.all(is_signed_in) and is_signed_in(bob)
+    expect sessions.count(is_signed_in) == 980
+  })
+}
+
+test "a session lasts 30 days from its login, whether or not it's used" {
+  with_server(() => {
+    (busy, idle) = (new_member("ann"), scenes.log_in("ann"))
+    for _ in 0..29 {
+      scenarios.move_clock(24h)
+      expect is_signed_in(busy)
+    }
+
+    scenarios.move_clock(23h + 59m)
+    expect is_signed_in(busy) and is_signed_in(idle)
+    scenarios.move_clock(1m)
+    expect not is_signed_in(busy) and not is_signed_in(idle)
+  })
+}
+
+test "a new password or a removal ends all of a member's sessions" {
+  is_removed = each(false, true)
+  with_server(() => {
+    sessions = [new_member("ann")] + List.filled_by(50, _ => scenes.log_in("ann"))
+    expect sessions.all(is_signed_in)
+    if is_removed {
+      expect remove(scenes.log_in("boss"), "ann") == 204
+    } else {
+      change = `{"old_password":"ann password","new_password":"only ann knows"}`
+      expect sessions[0].post("/password", change).status() == 200
+    }
+
+    expect not sessions.any(is_signed_in)
+  })
+}
