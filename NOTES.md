@@ -30,6 +30,8 @@ None.
 ## Other rules
 - Days are UTC's, and a guarantee lasts to the end of its last day.
 - The administrator makes each account, and a download needs both an account and the file's id.
+- The session that a 1,001st ends is the least recently used of the member's 32 oldest, even if all
+  of those are in use. A transfer uses its session as it begins, and not while it runs.
 - A member's share of the room has no limit, and any member may name an open reservation. An upload
   that names none is kept out of it.
 - Members may work out the sizes, last days and ranks of others' files, but not their ids, names,

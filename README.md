@@ -72,6 +72,11 @@ Sizes are in bytes. Days are UTC dates, and a range includes both ends.
 | `POST /reservations` `{name, bytes, first_day, last_day}`, `DELETE /reservations/:id` | Reserves room, or gives it back |
 | `POST /members` `{name, password}`, `DELETE /members/:name` | Adds or removes a member. A name may be an email address, and is percent-encoded in the path |
 
+A session lasts 30 days from its login. It ends sooner if you log out with it, and all of yours end
+if you change your password or are removed. You may have 1,000 at once, and each login beyond that
+ends one that hasn't been used lately. A transfer ends with its session, within 30 s: an upload has
+to be sent again, and a download can be resumed with another session.
+
 An error is `{error, message}`. A file that doesn't fit even today gets 409 `no_room` with a
 `first_unfit_day`, and so does a reservation or a capacity that would break an earlier promise.
 NOTES.md has the finer rules.

@@ -28,8 +28,11 @@ claim never uses State.remove_file except [
 // Room is needed only for an upload or a lower capacity.
 claim never uses lingering.make_room except [transfers.try_to_begin, room.try_capacity]
 
-// Capacity is the only limit on a member's bytes, and on how many of their files may linger.
 const store_options = saved_state.Options {
+  // A transfer ends with its session, and a script may log in for each file.
+  members: members.Options { max_sessions_per_member: 1_000 },
+
+  // Capacity is the only limit on a member's bytes, and on how many of their files may linger.
   files: attachments.Options {
     max_bytes_per_owner: system.no_limit,
     max_files_per_owner: system.no_limit,
