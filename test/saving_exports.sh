@@ -33,15 +33,17 @@ store() {
 downloads() { curl -fsS -H "$ann" "$api/files/$1" | sed 's/.*"recent_downloads":\([0-9]*\).*/\1/'; }
 
 # save FOLDER ID
-save() { (mkdir -p "$1" && cd "$1" && id=$2 sh "$commands" 2>> ../curl_log); }
+save() { (mkdir -p "$1" && cd "$1" && id=$2 sh "$commands" 2> /dev/null); }
 
-# The same, but no file can grow past that many blocks of 512 bytes, which breaks off the download.
-break_off() {
-  if (ulimit -c 0 && ulimit -f "$3" && save "$1" "$2"); then
-    echo "a download that was broken off succeeded" >&2
+must_fail() {
+  if "$@"; then
+    echo "$*: it should have failed" >&2
     exit 1
   fi
 }
+
+# Like save, but no file can grow past that many blocks of 512 bytes, which breaks off the download.
+break_off() { (ulimit -c 0 && ulimit -f "$3" && must_fail save "$1" "$2"); }
 
 # Four exports of the same name are saved in turn in one folder.
 for figures in north,12345 south,9876500 north,7777777 east,1; do
@@ -69,3 +71,58 @@ save same "$a"
 cmp same/sales.csv A
 expect "A's downloads" "$(downloads "$a")" 2
 rm -r A B other same
+
+# Whatever has the name, and wherever earlier runs stopped, that stays as it was until a run
+# succeeds. Then it's exactly the export, which was counted once.
+mkdir no_mv && ln -s /bin/false no_mv/mv
+head -c 2000 /dev/urandom > decoy
+decoy=$(store decoy)
+state_of() { find "$1" -name sales.csv -printf '%y %i %s %T@'; }
+
+for there in nothing 0 1 1999 2000 2001 link; do
+  for stops in '' 1 3 '1 2 3' end '2 end end'; do
+    folder="$there, $stops"
+    mkdir "$folder"
+    case $there in
+      nothing) ;;
+      link) ln -s ../no_mv "$folder/sales.csv" ;;
+      *) head -c "$there" /dev/urandom > "$folder/sales.csv" ;;
+    esac
+
+    before=$(state_of "$folder")
+    head -c 2000 /dev/urandom > export
+    wanted=$(store export)
+    break_off "$folder" "$decoy" 2
+    for stop in $stops; do
+      if [ "$stop" = end ]; then
+        (PATH="$PWD/no_mv:$PATH" && must_fail save "$folder" "$wanted")
+      else
+        break_off "$folder" "$wanted" "$stop"
+      fi
+    done
+
+    must_fail save "$folder" no-such-id
+    (ann='Authorization: Bearer ended' && must_fail save "$folder" "$wanted")
+    expect "$folder: what had the name" "$(state_of "$folder")" "$before"
+
+    save "$folder" "$wanted"
+    cmp "$folder/sales.csv" export
+    expect "$folder: the downloads" "$(downloads "$wanted")" 1
+  done
+done
+
+# A folder of that name can't be replaced.
+mkdir -p taken/sales.csv
+must_fail save taken "$wanted"
+
+# A second run doesn't spoil one that's still going.
+head -c 500000 /dev/urandom > export
+wanted=$(store export)
+mkdir twice slowly
+echo 'limit-rate = 200k' > slowly/.curlrc
+(export CURL_HOME="$PWD/slowly" && save twice "$wanted") &
+first=$!
+until [ -n "$(find twice -type f -size +0)" ]; do sleep 0.05; done
+if save twice "$wanted"; then cmp twice/sales.csv export; fi
+wait "$first"
+cmp twice/sales.csv export
