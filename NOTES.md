@@ -26,6 +26,8 @@ None.
     `reserved` for that day.
 13. The list of holders never leaves off one that has more bytes than one that it shows.
 14. Anyone whom the administrator can add, the administrator can shut out.
+15. When README.md's download commands succeed, I have exactly the export that I asked for. An
+    unfinished copy never appears under the finished name.
 
 ## Other rules
 - Days are UTC's, and a guarantee lasts to the end of its last day.
@@ -88,7 +90,7 @@ None.
   gets 503.
 - A range is served only if `If-Range` or `If-Match` names the file's ETag. Otherwise, and for
   several ranges, the whole file is sent. The owner has decided that a plain `Range` stays so, and
-  that README.md's command is the way to resume.
+  that README.md's commands are the way to resume.
 - A file takes only its own bytes of the capacity, however tiny it is. The owner has decided that,
   though very many tiny files can fill the disk or memory first, and uploads then get 507.
 - A clock that's set back revives guarantees, and they're honored. Their days may then be over

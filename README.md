@@ -16,6 +16,8 @@ broken off, and each abandoned attempt at an upload keeps its own for up to 5 s.
 takes a block of the disk and a row in memory, and any number may linger, so very many tiny files
 can fill the disk or memory before the capacity is reached.
 
+These commands are for a shell on Linux, with curl and jq.
+
     api=127.0.0.1:8080
     log_in() { curl -s $api/login --json "$1" | jq -r '"Authorization: Bearer " + .token'; }
     day() { date -u -d "+$1 days" +%F; }
@@ -38,8 +40,14 @@ can fill the disk or memory before the capacity is reached.
     curl -H "$ann" $api/files/$id/content
 
     # These save it, or resume a copy that was broken off. Asking for the ETag isn't a download.
-    tag=$(curl -fs -H "$ann" -H 'If-None-Match: *' $api/files/$id/content -w '%header{etag}')
-    curl -f -H "$ann" -H "If-Range: $tag" $api/files/$id/content -C - -o sales.csv
+    # The copy is named by its id until it's whole, which it may be already.
+    url=$api/files/$id/content part=sales.csv.$id.part
+    tag=$(curl -fsS -H "$ann" -H 'If-None-Match: *' $url -w '%header{etag}') && (
+      flock -n 9 || { echo "Another run is writing $part." >&2; exit 1; }
+      got=$(curl -f -H "$ann" -H "If-Range: $tag" $url -C - -o $part -w '%header{content-range}') ||
+        [ "$got" = "bytes */$(wc -c < $part)" ] || exit
+      mv -fT $part sales.csv
+    ) 9>> $part
 
     # She sees what's in the way on the tenth day.
     curl -s -H "$ann" "$api/holders?day=$(day 10)" | jq -c '.holders[] | {kind, name, bytes}'
@@ -160,8 +168,9 @@ bytes to be freed, and that files and offers survive crashes, disk faults and si
 Generated weeks with two members, failed uploads, extensions, ranges and restarts are compared with
 a plain model. Three overlapping uploads are tried in every order of their changes. On the built
 server, test/huge_file.sh uploads, resumes and breaks off 2 GiB, test/deletion_race.sh races 3,600
-downloads with deletions, test/longest_extension.sh extends a file by ten years at the limits, and
-test/many_holders.sh lists the largest of 30,100 holders.
+downloads with deletions, test/longest_extension.sh extends a file by ten years at the limits,
+test/many_holders.sh lists the largest of 30,100 holders, and test/saving_exports.sh runs the
+commands above for saving a download.
 
 ## The code
 

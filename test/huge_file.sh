@@ -51,7 +51,7 @@ kill -9 "$server"
 wait "$server" || true
 start
 
-# A download is cut off partway and resumed as README.md says, and counts once.
+# A download is cut off partway and resumed with If-Range, and counts once.
 call "/files/$huge/content" 2>/dev/null | head -c 1000000 > start.csv
 tag=$(call "/files/$huge/content" -H 'If-None-Match: *' -w '%header{etag}')
 call "/files/$huge/content" -H "If-Range: $tag" -C 1000000 | cat start.csv - | cmp - export.csv

@@ -21,7 +21,7 @@ expect() {
 
 token=$(curl -sS "$URL/login" --json '{"name":"boss","password":"a long password"}' | field token)
 export api="$URL" ann="Authorization: Bearer $token"
-curl -fsS -H "$ann" "$api/capacity" -o /dev/null -X PUT --json "{\"bytes\":$((201 << 20))}"
+curl -fsS -H "$ann" "$api/capacity" -o /dev/null -X PUT --json "{\"bytes\":$((300 << 20))}"
 
 # Uploads a file as sales.csv, and prints its id.
 store() {
@@ -116,10 +116,10 @@ mkdir -p taken/sales.csv
 must_fail save taken "$wanted"
 
 # A second run doesn't spoil one that's still going.
-head -c 500000 /dev/urandom > export
+head -c $((40 << 20)) /dev/urandom > export
 wanted=$(store export)
 mkdir twice slowly
-echo 'limit-rate = 200k' > slowly/.curlrc
+echo 'limit-rate = 10M' > slowly/.curlrc
 (export CURL_HOME="$PWD/slowly" && save twice "$wanted") &
 first=$!
 until [ -n "$(find twice -type f -size +0)" ]; do sleep 0.05; done
