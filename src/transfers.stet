@@ -103,20 +103,19 @@ fn check_body_is_whole_file(request: Request) {
   if is_partial { fail error.bad_request("Partial uploads aren't supported.") }
 }
 
-fn begin_upload(caller: SignedIn<Text>, id: Str) -> File {
+fn begin_upload(
+  caller: any saved_state.Author,
+  id: Str,
+  usual_batch: Size = lingering.max_removals_per_change,
+) -> File {
   loop {
-    begun = database.change(caller, (state, tx) => try_to_begin(edit state, tx, id))
+    begun = database.change(caller, (state, tx) => try_to_begin(edit state, tx, id, usual_batch))
     if begun is some(file) { return file }
   }
 }
 
 // Returns none if it has only made some of the room that the file needs.
-fn try_to_begin(
-  edit state: State,
-  tx: Tx,
-  id: Str,
-  max_removals: Size = lingering.max_removals_per_change,
-) -> File? {
+fn try_to_begin(edit state: State, tx: Tx, id: Str, max_removals: Size) -> File? {
   claim state.promises_no_more(old state)
 
   // Other files go only for an offer's first upload, and as the queue says for its size.

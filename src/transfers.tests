@@ -4,6 +4,7 @@ import time { Date }
 import server/saved_state
 import server/scenarios { anonymous, move_clock, TestClient, wait }
 import ./file { ordinary_pool, Stage }
+import ./queue { Place }
 import ./scenes {
   ask, has_first_byte, log_in, new_member, raw_head, resize, send, store, with_server,
 }
@@ -625,4 +626,65 @@ test "in every order, overlapping uploads take just the room that they need, and
   })
 
   expect orders > 1_000
+}
+
+// How the files in a long queue have been downloaded, in the order that their guarantees ended.
+type Popularity = none_at_all | all_once | uneven | first_half | last_half | nearly_all | long_ago
+
+fn Popularity.downloads(self, i: Int, count: Int) -> Int {
+  match self {
+    :none_at_all => 0
+    :all_once | :long_ago => 1
+    :uneven => i * 7 % 5
+    :first_half => if i < count / 2 { 1 } else { 0 }
+    :last_half => if i < count / 2 { 0 } else { 1 }
+    :nearly_all => if i % 100 == 99 { 0 } else { 1 }
+  }
+}
+
+// Replaces the only file with `count` lingering ones that share its contents, and adds an offer of
+// nine tenths of their room, under the id "wanted".
+fn fill_queue(edit state: State, now: Moment, count: Size, popularity: Popularity) {
+  (today, long_ago) = (time.date(now), time.date(now - 24h * 8))
+  [(only_id, only)] = state.files.all().to_list() else panic("there's one file")
+  state.files.remove(only_id)
+  for i in 0..count {
+    id = i.zero_pad(9)
+    state.files.put(id, File { ..only, size: 1 + i % 4, guaranteed_through: long_ago })
+    for _ in 0..popularity.downloads(i, count) {
+      state.count_download(id, if popularity == :long_ago { long_ago } else { today })
+    }
+  }
+
+  offer = file_of(state.capacity * 9 / 10, 1, Stage.new_offer(now, today))
+  state.files.put("wanted", File { ..offer, owner: "", guaranteed_through: today })
+}
+
+fn queue_now() -> List<Place> {
+  lingering.removal_queue(database.state(), time.date(Clock.now()))
+}
+
+// A test counts CPU time in calls and loop passes, so it's the same on every machine. In batches of
+// 2, these queues take as many changes as 250,000 and 2,000,000 files would.
+test "however a queue was downloaded, making room takes a fixed time a file, in the order shown" {
+  set_time_limit(120s)
+  (popularity, count) = (each(Popularity.all), each(500, 4_000))
+  with_server(() => {
+    boss = log_in("boss")
+    _ = resize(boss, count * 10 / 4)
+    _ = store(boss, size: 1, days: 1)
+    scenarios.kill()
+    move_clock(48h)
+
+    scenarios.main_host().run_function(() => with saved_state.Store = database.open() {
+      nobody = rules.no_caller()
+      database.change(nobody, (state, tx) => fill_queue(edit state, tx.now, count, popularity))
+      shown = queue_now()
+
+      limits = tasks.Limits { cpu: :total(250us * count) }
+      begun = tasks.isolated(limits, () => begin_upload(nobody, "wanted", usual_batch: 2))
+      spared = shown.filter(place => place.headroom >= begun.size)
+      expect queue_now().map(place => copy place.id) == spared.map(place => copy place.id)
+    })
+  })
 }
