@@ -14,7 +14,7 @@ None.
    downloads per byte go first, in the order that their owners are shown.
 6. Nobody sees my file unless I give them its id.
 7. An upload that I was offered isn't refused because of files that are lingering or already
-   removed.
+   removed, however many there are and however they've been downloaded.
 8. A download that ends normally has exactly the bytes that I asked for, and one of a file that's
    still there is never broken off to make room.
 9. Resuming a download doesn't count it again.
@@ -68,6 +68,9 @@ None.
   another member's file.
 - Lingering files may sit in room that's reserved or offered. They go as an upload that needs the
   room begins, before any bytes arrive and even if it then fails, or when the capacity is lowered.
+- An upload removes them in batches, each by the queue as it is then, and other writes wait for a
+  batch. The first has up to 1,000 files. Later ones may have a 32nd of all the downloaded files, up
+  to 50,000.
 - A download is recent if it was counted today or in the six days before. The owner's count too.
 - They go strictly in the queue's order, even where a later, larger file would have been enough.
   Among ties, the guarantee that ended first goes first.

@@ -124,8 +124,8 @@ Which error a refused one gets, and that the file's downloads go on, are only te
 **Proved of lingering files:**
 - The queue has every lingering file and no other, with fewer recent downloads per byte first. A
   file's headroom is the empty room plus the files ahead of it.
-- As an upload begins, it removes just the files whose headroom is less than its size, 1,000 at a
-  time. A change of capacity removes just those whose headroom it takes below 0. Neither removes a
+- As an upload begins, it removes just the files whose headroom is less than its size, a batch at
+  a time. A change of capacity removes just those whose headroom it takes below 0. Neither removes a
   guaranteed file, not even the uploader's own.
 - `GET /next-to-go` shows your files at their places in the same queue, and leaves none out, up to
   its `limit`.
@@ -133,7 +133,8 @@ Which error a refused one gets, and that the file's downloads go on, are only te
 
 These are only tested:
 - that nothing else removes a lingering file, unless its owner deletes it
-- that an upload gets all the room that it needs, and removes nothing if it's refused for its headers
+- that an upload gets all the room that it needs, how long that takes, and that it removes nothing
+  if it's refused for its headers
 - the amount of empty room, the order of ties, and that no file is queued twice
 - which downloads count, and saving their counts or taking one back
 
@@ -170,7 +171,8 @@ a plain model. Three overlapping uploads are tried in every order of their chang
 server, test/huge_file.sh uploads, resumes and breaks off 2 GiB, test/deletion_race.sh races 3,600
 downloads with deletions, test/longest_extension.sh extends a file by ten years at the limits,
 test/many_holders.sh lists the largest of 30,100 holders, and test/saving_exports.sh runs the
-commands above for saving a download.
+commands above for saving a download. slow/many_downloaded.sh, which is run by hand, has an upload
+clear 570,000 downloaded files.
 
 ## The code
 

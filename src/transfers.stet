@@ -1,6 +1,7 @@
 // The routes that move a file's bytes.
 import error
 import logging
+import system
 import tasks
 import time { Date }
 import server/attachments
@@ -17,9 +18,11 @@ import ./units { max_byte_count }
 import ./views { FileView }
 
 pub fn add_routes(edit router: http.Router<Text>) {
-  // Making room can take many changes, whose CPU time adds up.
-  router.with(http.Options { max_body: max_byte_count, stream_body: true, cpu: 60s }, group => {
-    group.write_stream("PUT /files/:id/content", upload)
+  // Making room takes time and memory for each lingering file, and any number may linger. Other
+  // requests get their turns during a change, and between changes.
+  options = http.Options { max_body: max_byte_count, stream_body: true, memory: system.no_limit }
+  router.any_cpu(unlimited => {
+    unlimited.with(options, group => group.write_stream("PUT /files/:id/content", upload))
   })
 
   router.write_stream("GET /files/:id/content", download)
@@ -108,9 +111,11 @@ fn begin_upload(
   id: Str,
   usual_batch: Size = lingering.max_removals_per_change,
 ) -> File {
+  var batch = usual_batch
   loop {
-    begun = database.change(caller, (state, tx) => try_to_begin(edit state, tx, id, usual_batch))
+    begun = database.change(caller, (state, tx) => try_to_begin(edit state, tx, id, batch))
     if begun is some(file) { return file }
+    batch = max(usual_batch, lingering.batch_worth_ranking_for(database.state()))
   }
 }
 
