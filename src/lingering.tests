@@ -233,3 +233,15 @@ test "an upload isn't refused because its owner's removed files are slow to free
     expect send(ann.with_timeout(1h), id, "x".repeat(1_000)).status() == 200
   })
 }
+
+test "an upload that begins in time isn't refused because its offer ran out while files made way" {
+  set_time_limit(120s)
+  with_server(() => {
+    (ann, bo) = (new_member("ann"), new_member("bo"))
+    _ = fill_with_lingerers(ann, 1_001)
+    id = ask(bo, size: 1_001, days: 1).text_at("id")
+    move_clock(59m + 59s)
+    scenarios.set_disk_fault(:slow(2s))
+    expect send(bo.with_timeout(1h), id, "x".repeat(1_001)).status() == 200
+  })
+}
