@@ -628,6 +628,35 @@ test "in every order, overlapping uploads take just the room that they need, and
   expect orders > 1_000
 }
 
+test "an upload that begins by its deadline goes ahead, however long making its room takes" {
+  (wait_to_begin, time_per_change) = (each(0s, 30m, 1h - 1ms), each(1ms, 1m, 59m))
+  batches = each(1, 2, 20)
+  var state = State { capacity: batches }
+  for i in 0..batches {
+    state.files.put("old {i}", file_of(1, last_day: 9, :stored(attachments.fake_file("x"))))
+  }
+
+  state.files.put("a", file_of(batches, last_day: 11, :offered(noon + 1h)))
+  for batch in 1..=batches {
+    tx = saved_state.fake_tx("ann", noon + wait_to_begin + time_per_change * (batch - 1))
+    begun = try_to_begin(edit state, tx, "a", max_removals: 1)
+    expect (begun is not none) == (batch == batches)
+  }
+}
+
+test "an offer whose upload stops while making room lapses in an hour, or as its guarantee ends" {
+  midnight = noon + 12h
+  (now, deadline) = each((noon, noon + 1h), (midnight - 1m, midnight))
+  var state = State { capacity: 2 }
+  for id in ["old 1", "old 2"] {
+    state.files.put(id, file_of(1, last_day: 9, :stored(attachments.fake_file("x"))))
+  }
+
+  state.files.put("a", file_of(2, last_day: 10, :offered(now + 1s)))
+  expect try_to_begin(edit state, saved_state.fake_tx("ann", now), "a", max_removals: 1) is none
+  expect state.files.get("a")?.stage == some(:offered(deadline))
+}
+
 // How the files in a long queue have been downloaded, in the order that their guarantees ended.
 type Popularity = none_at_all | all_once | uneven | first_half | last_half | nearly_all | long_ago
 
