@@ -70,7 +70,7 @@ None.
   room begins, before any bytes arrive and even if it then fails, or when the capacity is lowered.
 - An upload removes them in batches, each by the queue as it is then, and other writes wait for a
   batch. The first has up to 1,000 files. Later ones may have a 32nd of all the downloaded files, up
-  to 50,000.
+  to 50,000. Until the last, the file is still `offered`, and each renews the offer's hour.
 - A download is recent if it was counted today or in the six days before. The owner's count too.
 - They go strictly in the queue's order, even where a later, larger file would have been enough.
   Among ties, the guarantee that ended first goes first.

@@ -11,7 +11,7 @@ import server/saved_state { Tx }
 import server/verbs { Verbs }
 import ./access
 import ./disk
-import ./file { File }
+import ./file { File, Stage }
 import ./lingering
 import ./state { database, State }
 import ./units { max_byte_count }
@@ -164,6 +164,9 @@ fn try_to_begin(edit state: State, tx: Tx, id: Str, max_removals: Size) -> File?
 
   today = time.date(tx.now)
   if not file.is_on_disk() and not lingering.make_room(edit state, today, file.size, max_removals) {
+    // The upload came in time, so its offer mustn't lapse before the next batch.
+    file.stage = Stage.new_offer(tx.now, file.guaranteed_through)
+    state.update_file(id, file)
     return none
   }
 
