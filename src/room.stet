@@ -2,6 +2,7 @@
 // member can see what that leaves.
 import error
 import json { Json }
+import system
 import time { Date }
 import server/http { Created, Reply, Request, Response, SignedIn, Staff }
 import server/verbs { Verbs }
@@ -14,7 +15,11 @@ import ./units { ByteCount, end_of_time, Name }
 const max_current_reservations = 100
 
 pub fn add_routes(edit router: http.Router<Text>) {
-  router.write("PUT /capacity", set_capacity)
+  // A lower capacity may have to rank every lingering file.
+  router.with(http.Options { cpu: 60s, memory: system.no_limit }, group => {
+    group.write("PUT /capacity", set_capacity)
+  })
+
   router.write("POST /reservations", add_reservation)
   router.read("GET /reservations", list_reservations)
   router.write("DELETE /reservations/:id", cancel_reservation)
