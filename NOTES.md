@@ -1,7 +1,9 @@
 # Notes
 
 ## Open questions
-None.
+- Should rule 7 hold when memory is nearly full? Ranking downloaded files takes about 250 bytes
+  each, so an offered upload can get 503 shortly before the 507 that very many tiny files are
+  allowed to cause. The ticket that widened the rule also left that point of REVIEWS.md as it is.
 
 ## Rules that must always hold
 1. My file isn't removed or changed before its guaranteed date has ended, unless I delete it. Only

@@ -157,10 +157,10 @@ what others are sent.
 **Checked at each change,** which is refused otherwise: that the files on disk fit, and that no
 offer or extension takes a member over 10,000 offers, uploads and guaranteed files.
 
-**Only tested,** besides those: adding and removing members, the forecast, that an offer stays until
-its deadline and then lapses, who can download what, which bytes a range gets, which files count
-toward the 10,000, and that a refused reservation or capacity names the *first* day that wouldn't
-fit.
+**Only tested,** besides those: adding and removing members, when sessions end, the forecast, that
+an offer stays until its deadline and then lapses, who can download what, which bytes a range gets,
+which files count toward the 10,000, and that a refused reservation or capacity names the *first*
+day that wouldn't fit.
 
 The proofs count the sizes in files' records, so everything about the real disk is only tested too:
 that just a removed file's downloads are broken off or get 404, that an upload waits for removed
