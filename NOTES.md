@@ -1,10 +1,5 @@
 # Notes
 
-## Open questions
-- Should rule 7 hold when memory is nearly full? Ranking downloaded files takes about 250 bytes
-  each, so an offered upload can get 503 shortly before the 507 that very many tiny files are
-  allowed to cause. The ticket that widened the rule also left that point of REVIEWS.md as it is.
-
 ## Rules that must always hold
 1. My file isn't removed or changed before its guaranteed date has ended, unless I delete it. Only
    I can move that date later, and name a reservation in doing so. Nothing else about it changes.
@@ -16,7 +11,8 @@
    downloads per byte go first, in the order that their owners are shown.
 6. Nobody sees my file unless I give them its id.
 7. An upload that I was offered isn't refused because of files that are lingering or already
-   removed, however many there are and however they've been downloaded.
+   removed, however many there are and however they've been downloaded. The exception is when
+   memory is nearly full: it may then get 503, and I can send it again by its deadline.
 8. A download that ends normally has exactly the bytes that I asked for, and one of a file that's
    still there is never broken off to make room.
 9. Resuming a download doesn't count it again.
