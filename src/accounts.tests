@@ -27,6 +27,28 @@ test "a member replaces the password that they were given" {
   })
 }
 
+test "a wrong old password changes nothing" {
+  with_server(() => {
+    ann = new_member("ann")
+    refusal =
+      ann.post("/password", `{"old_password":"a wrong guess","new_password":"only ann knows"}`)
+    expect refusal.status() == 403 and refusal.text_at("error") == "bad_password"
+
+    expect is_signed_in(ann)
+    expect anonymous().post("/login", login_of("ann")).status() == 200
+    expect anonymous().post("/login", `{"name":"ann","password":"only ann knows"}`).status() == 401
+  })
+}
+
+test "the administrator can't be removed" {
+  with_server(() => {
+    boss = scenes.log_in("boss")
+    refusal = boss.delete("/members/boss")
+    expect refusal.status() == 403 and refusal.text_at("error") == "outranked"
+    expect is_signed_in(boss)
+  })
+}
+
 fn remove(admin: TestClient, name: Str) -> Int {
   admin.delete("/members/{name.percent_encode()}").status()
 }

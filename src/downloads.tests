@@ -164,6 +164,23 @@ fn store_text(owner: TestClient, contents: Str) -> Text {
   id
 }
 
+// A scene loses what a broken connection had buffered, so this resumes from an arbitrary byte.
+test "a download that isn't read for 90 s is broken off, and resumes without counting again" {
+  with_server(() => {
+    (ann, bob) = (new_member("ann"), new_member("bob"))
+    _ = resize(log_in("boss"), large_size)
+    id = store(ann, large_size, days: 1)
+    stall("bob", bob, id)
+    wait(90s)
+    expect finish_reading("bob") == :broken_off
+
+    path = "/files/{id}/content"
+    rest = resuming(bob, path).with_header("range", "bytes=1000-").get(path)
+    expect rest.status() == 206 and rest.body == "x".repeat(large_size - 1_000)
+    expect recent_downloads(ann, id) == 1
+  })
+}
+
 test "a range counts only from the first byte" {
   with_server(() => {
     (ann, bob, contents) = (new_member("ann"), new_member("bob"), hundred_bytes())

@@ -22,6 +22,24 @@ test "an offer that's shorter than requested names the first day that wouldn't f
   })
 }
 
+test "a file has 1 byte to 1 PiB, a name of 1 to 255 bytes, and a lifetime of 1 to 3,650 days" {
+  with_server(() => {
+    ann = new_member("ann")
+    for size in [0, (1 << 50) + 1] { expect ask(ann, size, days: 1).status() == 400 }
+    for days in [0, 3_651] { expect ask(ann, size: 1, days: days).status() == 400 }
+    for length in [0, 128] {
+      expect ask(ann, size: 1, days: 1, name: "é".repeat(length)).status() == 400
+    }
+
+    expect ann.get("/files").int_at("files.size") == 0
+
+    largest = ask(ann, size: 1 << 50, days: 1)
+    expect has_no_room(largest, 1) and largest.text_at("error") == "no_room"
+    longest = ask(ann, size: 1, days: 3_650, name: "x".repeat(255))
+    expect longest.status() == 201 and longest.text_at("guaranteed_through") == "2037-02-26"
+  })
+}
+
 test "an administrator can't take back room that was offered" {
   with_server(() => {
     (boss, ann) = (log_in("boss"), new_member("ann"))

@@ -1,5 +1,5 @@
 import server/scenarios
-import ./scenes { ask, log_in, new_member, with_server }
+import ./scenes { ask, log_in, new_member, send, with_server }
 
 with scenarios
 
@@ -16,5 +16,33 @@ test "members page through their own files, and can't touch another's" {
       expect other.get("/files/{ids[0]}").status() == 404
       expect other.delete("/files/{ids[0]}").status() == 404
     }
+  })
+}
+
+test "a page has 1 to 1,000 files, and the next to go have no such maximum" {
+  with_server(() => {
+    ann = new_member("ann")
+    for path in ["/files?limit=0", "/files?limit=1001", "/next-to-go?limit=0"] {
+      expect ann.get(path).status() == 400
+    }
+
+    for path in ["/files?limit=1000", "/next-to-go?limit=1001"] {
+      expect ann.get(path).status() == 200
+    }
+  })
+}
+
+test "a file shows its deadline until it's uploaded, and its hash from then on" {
+  with_server(() => {
+    ann = new_member("ann")
+    offer = ask(ann, size: 11, days: 1)
+    expect offer.contains("upload_by") and not offer.contains("sha256")
+
+    hash = "14faacbfb576004b85adda249168d32ba964ea8d5f6f722827721a876f541296"
+    uploaded = send(ann, offer.text_at("id"), "north,12345")
+    expect uploaded.text_at("sha256") == hash and not uploaded.contains("upload_by")
+
+    scenarios.move_clock(48h)
+    expect ann.get("/next-to-go").text_at("yours.0.file.sha256") == hash
   })
 }

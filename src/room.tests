@@ -1,5 +1,7 @@
 import server/scenarios
-import ./scenes { has_no_room, log_in, march, new_member, reserve, resize, with_server }
+import ./scenes {
+  ask, has_no_room, log_in, march, new_member, reserve, resize, with_new_server, with_server,
+}
 
 with scenarios
 
@@ -40,6 +42,29 @@ test "capacity can't go below what's reserved, until the reservation has ended" 
     scenarios.move_clock(72h)
     expect resize(boss, 1).status() == 200
     expect boss.get("/reservations").int_at("reservations.size") == 0
+  })
+}
+
+test "a new server has no room until its capacity is set to at least 1" {
+  with_new_server(() => {
+    (boss, ann) = (log_in("boss"), new_member("ann"))
+    forecast = ann.get("/forecast")
+    expect forecast.int_at("capacity") == 0 and forecast.int_at("days.0.free") == 0
+    refusal = ask(ann, size: 1, days: 1)
+    expect has_no_room(refusal, 1) and refusal.text_at("error") == "no_room"
+
+    expect resize(boss, 0).status() == 400
+    expect resize(boss, 1).status() == 200
+    expect ask(ann, size: 1, days: 1).status() == 201
+  })
+}
+
+test "a forecast is of 1 to 366 days" {
+  with_server(() => {
+    ann = new_member("ann")
+    for days in [0, 367] { expect ann.get("/forecast?days={days}").status() == 400 }
+    longest = ann.get("/forecast?days=366")
+    expect longest.int_at("days.size") == 366 and longest.text_at("days.365.day") == "2028-02-29"
   })
 }
 

@@ -4,9 +4,14 @@ import json
 import server/scenarios { Reply, TestClient, anonymous, as_user }
 import ./main
 
+// The server's capacity has never been set.
+pub fn with_new_server(scene: fn()) {
+  scenarios.run(main.main, settings: ["ADMIN_NAME=boss", "ADMIN_PASSWORD=boss password"], scene)
+}
+
 // The server's capacity is 100 bytes.
 pub fn with_server(scene: fn()) {
-  scenarios.run(main.main, settings: ["ADMIN_NAME=boss", "ADMIN_PASSWORD=boss password"], () => {
+  with_new_server(() => {
     expect resize(log_in("boss"), 100).status() == 200
     scene()
   })
@@ -54,8 +59,16 @@ pub fn has_no_room(reply: Reply, day: Int) -> Bool {
   reply.status() == 409 and reply.text_at("first_unfit_day") == march(day)
 }
 
-pub fn ask(member: TestClient, size: Int, days: Int, reservation: Str? = none) -> Reply {
-  var body = json.object().put("name", "{member.name}.csv").put("size", size).put("days", days)
+// Unless it's given a name, the file is named for the member, as in ann.csv.
+pub fn ask(
+  member: TestClient,
+  size: Int,
+  days: Int,
+  reservation: Str? = none,
+  name: Text? = none,
+) -> Reply {
+  var body =
+    json.object().put("name", name else "{member.name}.csv").put("size", size).put("days", days)
   if reservation is some(id) { body = body.put("reservation", id) }
   member.post("/files", body.finish())
 }
