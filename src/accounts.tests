@@ -7,8 +7,8 @@ with scenarios
 test "only an administrator adds and removes members" {
   with_server(() => {
     (boss, ann) = (scenes.log_in("boss"), new_member("ann"))
-    expect anonymous().post("/members", login_of("bo")).status() == 401
-    expect ann.post("/members", login_of("bo")).status() == 403
+    expect anonymous().post("/members", login_of("bob")).status() == 401
+    expect ann.post("/members", login_of("bob")).status() == 403
     expect boss.post("/members", login_of("ann")).status() == 409
     expect ann.delete("/members/boss").status() == 403
 

@@ -18,32 +18,32 @@ fn queued_ids(owner: TestClient) -> List<Text> {
 
 test "a file is safe to the end of its last day, and then lingers until bytes arrive" {
   with_server(() => {
-    (ann, bo) = (new_member("ann"), new_member("bo"))
+    (ann, bob) = (new_member("ann"), new_member("bob"))
     id = store(ann, size: 100, days: 1)
     move_clock(38h + 59m)
     expect ann.get("/files/{id}").text_at("status") == "guaranteed"
     expect ann.get("/next-to-go").int_at("queue_length") == 0
-    expect has_no_room(ask(bo, size: 1, days: 1), 2)
+    expect has_no_room(ask(bob, size: 1, days: 1), 2)
 
     move_clock(1m)
     expect reserve(log_in("boss"), 99, 3, 5).status() == 201
-    offer = ask(bo, size: 1, days: 1).text_at("id")
-    expect send(bo, offer, "too long").status() == 400
+    offer = ask(bob, size: 1, days: 1).text_at("id")
+    expect send(bob, offer, "too long").status() == 400
     expect ann.get("/files/{id}").text_at("status") == "lingering"
-    expect bo.get("/files/{id}/content").status() == 200
+    expect bob.get("/files/{id}/content").status() == 200
 
-    expect send(bo, offer, "x").status() == 200
+    expect send(bob, offer, "x").status() == 200
     expect not is_kept(ann, id) and scenarios.stored_rows("downloads").is_empty()
   })
 }
 
 test "files go in the order that their owners are shown, and no more than have to" {
   with_server(() => {
-    (ann, bo) = (new_member("ann"), new_member("bo"))
-    (small, big, stale) = (store(ann, 10, 1), store(ann, 50, 1), store(bo, 30, 1))
+    (ann, bob) = (new_member("ann"), new_member("bob"))
+    (small, big, stale) = (store(ann, 10, 1), store(ann, 50, 1), store(bob, 30, 1))
     for _ in 0..9 { _ = ann.get("/files/{stale}/content") }
     move_clock(24h * 7)
-    for id in [small, big, big, big] { _ = bo.get("/files/{id}/content") }
+    for id in [small, big, big, big] { _ = bob.get("/files/{id}/content") }
 
     shown = ann.get("/next-to-go")
     expect shown.int_at("queue_length") == 3 and not shown.contains(stale)
@@ -51,9 +51,9 @@ test "files go in the order that their owners are shown, and no more than have t
     expect shown.int_at("yours.0.position") == 2 and shown.int_at("yours.0.headroom") == 40
     expect ann.get("/next-to-go?limit=1").int_at("yours.size") == 1
 
-    _ = store(bo, size: 40, days: 1)
-    expect not is_kept(bo, stale) and is_kept(ann, big)
-    _ = store(bo, size: 1, days: 1)
+    _ = store(bob, size: 40, days: 1)
+    expect not is_kept(bob, stale) and is_kept(ann, big)
+    _ = store(bob, size: 1, days: 1)
     expect not is_kept(ann, big) and is_kept(ann, small)
 
     expect resize(log_in("boss"), 50).status() == 200
@@ -147,15 +147,15 @@ test "an upload isn't refused because the files that made way for it are still b
 
 test "a guarantee that a corrected clock revives is honored" {
   with_server(() => {
-    (ann, bo) = (new_member("ann"), new_member("bo"))
+    (ann, bob) = (new_member("ann"), new_member("bob"))
     id = store(ann, size: 100, days: 1)
     move_clock(48h)
-    offer = ask(bo, size: 1, days: 1).text_at("id")
+    offer = ask(bob, size: 1, days: 1).text_at("id")
     move_clock(-48h)
 
-    expect send(bo, offer, "x").text_at("error") == "room_in_use" and is_kept(ann, id)
+    expect send(bob, offer, "x").text_at("error") == "room_in_use" and is_kept(ann, id)
     expect resize(log_in("boss"), 101).status() == 200
-    expect send(bo, offer, "x").status() == 200 and is_kept(ann, id)
+    expect send(bob, offer, "x").status() == 200 and is_kept(ann, id)
   })
 }
 
@@ -210,16 +210,16 @@ test "one change of capacity removes up to 1,000 files, and a steeper one remove
 test "an upload that needs two batches of removals takes just what it needs, in the order shown" {
   set_time_limit(120s)
   with_server(() => {
-    (ann, bo) = (new_member("ann"), new_member("bo"))
+    (ann, bob) = (new_member("ann"), new_member("bob"))
     ids = fill_with_lingerers(ann, 1_005)
-    for id in [ids[0], ids[0], ids[1], ids[1_000]] { _ = bo.get("/files/{id}/content") }
+    for id in [ids[0], ids[0], ids[1], ids[1_000]] { _ = bob.get("/files/{id}/content") }
     shown = queued_ids(ann)
     expect shown.size == 1_005 and shown[1_002..] == [ids[1], ids[1_000], ids[0]]
 
-    id = store(bo, size: 1_003, days: 1)
+    id = store(bob, size: 1_003, days: 1)
     expect queued_ids(ann) == shown[1_003..]
-    expect bo.get("/files/{id}/content").body == "x".repeat(1_003)
-    expect bo.get("/forecast?days=1").int_at("on_disk") == 1_005
+    expect bob.get("/files/{id}/content").body == "x".repeat(1_003)
+    expect bob.get("/forecast?days=1").int_at("on_disk") == 1_005
   })
 }
 
@@ -237,11 +237,11 @@ test "an upload isn't refused because its owner's removed files are slow to free
 test "an upload that begins in time isn't refused because its offer ran out while files made way" {
   set_time_limit(120s)
   with_server(() => {
-    (ann, bo) = (new_member("ann"), new_member("bo"))
+    (ann, bob) = (new_member("ann"), new_member("bob"))
     _ = fill_with_lingerers(ann, 1_001)
-    id = ask(bo, size: 1_001, days: 1).text_at("id")
+    id = ask(bob, size: 1_001, days: 1).text_at("id")
     move_clock(59m + 59s)
     scenarios.set_disk_fault(:slow(2s))
-    expect send(bo.with_timeout(1h), id, "x".repeat(1_001)).status() == 200
+    expect send(bob.with_timeout(1h), id, "x".repeat(1_001)).status() == 200
   })
 }

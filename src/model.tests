@@ -432,7 +432,7 @@ fn Model.compare_holders(self, member: TestClient, day: Int, limit: Int) {
 test "the server does what the model does for four weeks" (seed: u64) {
   set_time_limit(120s)
   with_server(() => {
-    (admin, members) = (log_in("boss"), [new_member("ann"), new_member("bo")])
+    (admin, members) = (log_in("boss"), [new_member("ann"), new_member("bob")])
     var model = Model {}, rng = random.new(seed)
     model.pass_time(0, is_server_down: false)
     while model.today() < 27 {

@@ -85,10 +85,10 @@ test "an offer holds its room until it's declined or an hour has passed" {
 
 test "when several callers want the same room at once, one gets it" {
   with_server(() => {
-    (boss, ann, bo) = (log_in("boss"), new_member("ann"), new_member("bo"))
+    (boss, ann, bob) = (log_in("boss"), new_member("ann"), new_member("bob"))
     replies = simulate(only: [], () => tasks.map_index(4, i => match i {
       0 => ask(ann, size: 60, days: 5)
-      1 => ask(bo, size: 60, days: 5)
+      1 => ask(bob, size: 60, days: 5)
       2 => reserve(boss, 60, 1, 5)
       else => resize(boss, 50)
     }))

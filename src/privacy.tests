@@ -28,19 +28,19 @@ test "no reply to anyone else depends on a file's name, its contents or whose it
   set_time_limit(120s)
   status = each(Status.all)
   two_worlds.run(with_server, worlds => {
-    (ann, bo, cy, boss) = (new_member("ann"), new_member("bo"), new_member("cy"), log_in("boss"))
+    (ann, bob, cy, boss) = (new_member("ann"), new_member("bob"), new_member("cy"), log_in("boss"))
 
-    // Bo has a file on each side of it in the queue.
-    _ = store(bo, size: 10, days: 1)
+    // Bob has a file on each side of it in the queue.
+    _ = store(bob, size: 10, days: 1)
     _ = worlds.secretly_either(
       owner: ann,
-      outsiders: [without_downloads(bo), without_downloads(boss), anonymous()],
+      outsiders: [without_downloads(bob), without_downloads(boss), anonymous()],
       () => add_file(ann, "layoffs.csv", "north", status),
       () => add_file(cy, "q1.csv", "south", status),
     )
-    _ = store(bo, size: 10, days: 1)
+    _ = store(bob, size: 10, days: 1)
     if status == :lingering { scenarios.move_clock(48h) }
-    for outsider in [bo, boss, anonymous()] { _ = reserve(outsider, 10, 5, 6) }
+    for outsider in [bob, boss, anonymous()] { _ = reserve(outsider, 10, 5, 6) }
     worlds.also_get(["/next-to-go?limit=1", "/next-to-go?limit=2", "/files?limit=1"])
   })
 }
@@ -48,13 +48,13 @@ test "no reply to anyone else depends on a file's name, its contents or whose it
 // Both worlds above have the same ids, so they wouldn't notice one that got out.
 test "no reply to anyone else has a file's id" {
   with_server(() => {
-    (ann, bo, boss) = (new_member("ann"), new_member("bo"), log_in("boss"))
-    (first, hidden, last) = (store(bo, 10, 1), store(ann, 10, 1), store(bo, 10, 1))
+    (ann, bob, boss) = (new_member("ann"), new_member("bob"), log_in("boss"))
+    (first, hidden, last) = (store(bob, 10, 1), store(ann, 10, 1), store(bob, 10, 1))
     scenarios.move_clock(48h)
     secrets = [hidden, store(ann, 10, 1), ask(ann, 10, 1).text_at("id")]
     expect secrets.all(id => ann.get("/files").contains(id))
 
-    for outsider in [bo, boss, anonymous()] {
+    for outsider in [bob, boss, anonymous()] {
       var replies: List<Reply> = [
         ask(outsider, 100, 1),
         extend(outsider, first, days: 9),
@@ -80,11 +80,11 @@ test "no reply to anyone else has a file's id" {
 test "a hidden file's place among the holders doesn't depend on its id" {
   hidden_at = each(0..3)
   with_server(() => {
-    (ann, bo) = (new_member("ann"), new_member("bo"))
+    (ann, bob) = (new_member("ann"), new_member("bob"))
     for i in 0..3 {
-      _ = store(if i == hidden_at { ann } else { bo }, size: 10, days: 1)
+      _ = store(if i == hidden_at { ann } else { bob }, size: 10, days: 1)
     }
 
-    expect bo.get("/holders").json_at("holders.2.id") == "null"
+    expect bob.get("/holders").json_at("holders.2.id") == "null"
   })
 }

@@ -93,7 +93,7 @@ test "only its owner ends a file's guarantee" {
   var before = empty()
   before.files.put("a", stored(5, 10))
   expect is_allowed(before, "ann", state => state.files.remove("a"))
-  expect not is_allowed(before, each("bo", "admin", ""), state => state.files.remove("a"))
+  expect not is_allowed(before, each("bob", "admin", ""), state => state.files.remove("a"))
   expect not is_allowed(before, "ann", state => state.files.put("a", stored(5, 9)))
   expect not is_allowed(before, "ann", state => state.files.put("a", offered(5, 10)))
 }
@@ -107,9 +107,9 @@ test "only its owner extends a guarantee, and changes nothing else in doing so" 
   before.files.put("a", stored(5, 10))
   later = File { ..stored(5, 10), guaranteed_through: march(11) }
   expect is_allowed_to_become(before, "ann", later)
-  expect not is_allowed_to_become(before, each("bo", "admin", ""), later)
+  expect not is_allowed_to_become(before, each("bob", "admin", ""), later)
   for changed in [
-    File { ..later, owner: "bo" },
+    File { ..later, owner: "bob" },
     File { ..later, name: "q2.csv" },
     File { ..later, size: 4 },
     File { ..later, stage: :stored(attachments.fake_file("other")) },
@@ -171,7 +171,7 @@ test "lingering files have to make way" {
   before.files.put("a", stored(60, 9))
   expect is_allowed(before, "ann", state => state.files.put("b", offered(41, 10)))
   expect not is_allowed(before, "ann", state => state.files.put("b", stored(41, 10)))
-  expect is_allowed(before, "bo", state => state.files.remove("a"))
+  expect is_allowed(before, "bob", state => state.files.remove("a"))
 }
 
 type Small = Int where 1 <= it <= 3

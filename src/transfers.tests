@@ -13,20 +13,20 @@ with scenarios
 
 test "any member who has its id can download a file, until its owner deletes it" {
   with_server(() => {
-    (ann, bo) = (new_member("ann"), new_member("bo"))
+    (ann, bob) = (new_member("ann"), new_member("bob"))
     id = ask(ann, size: 11, days: 3).text_at("id")
-    expect bo.get("/files/{id}/content").status() == 404
+    expect bob.get("/files/{id}/content").status() == 404
     expect send(ann, id, "north,12345").text_at("status") == "guaranteed"
 
     scenarios.power_loss()
     scenarios.start([])
-    got = bo.get("/files/{id}/content")
+    got = bob.get("/files/{id}/content")
     expect got.body == "north,12345" and got.header("content-disposition").contains("ann.csv")
     expect anonymous().get("/files/{id}/content").status() == 401
     expect scenarios.count_files_containing("north,12345") == 1
 
     expect ann.delete("/files/{id}").status() == 204
-    expect bo.get("/files/{id}/content").status() == 404
+    expect bob.get("/files/{id}/content").status() == 404
     expect scenarios.becomes_true(10s, () => scenarios.count_files_containing("north,12345") == 0)
   })
 }
@@ -35,7 +35,7 @@ test "an offer takes one upload, from its owner and of its size" {
   with_server(() => {
     ann = new_member("ann")
     id = ask(ann, size: 3, days: 3).text_at("id")
-    expect send(new_member("bo"), id, "abc").status() == 404
+    expect send(new_member("bob"), id, "abc").status() == 404
     for body in ["", "ab", "abcd"] { expect send(ann, id, body).text_at("error") == "wrong_size" }
 
     for _ in 0..2 {
@@ -244,15 +244,15 @@ test "a removed member's file keeps its guarantee" {
 
 test "each download counts once, even if it's resumed or they come together" {
   with_server(() => {
-    (ann, bo) = (new_member("ann"), new_member("bo"))
+    (ann, bob) = (new_member("ann"), new_member("bob"))
     id = store(ann, size: 5, days: 3)
     path = "/files/{id}/content"
-    replies = simulate(only: [], () => tasks.map_index(3, _ => bo.get(path)))
+    replies = simulate(only: [], () => tasks.map_index(3, _ => bob.get(path)))
 
     resuming =
-      bo.with_header("if-range", replies[0].header("etag")).with_header("range", "bytes=3-")
+      bob.with_header("if-range", replies[0].header("etag")).with_header("range", "bytes=3-")
     expect resuming.get(path).body == "xx"
-    expect bo.call("HEAD", path, "").status() == 405  // A route that writes takes no HEAD.
+    expect bob.call("HEAD", path, "").status() == 405  // A route that writes takes no HEAD.
     expect ann.get("/files/{id}").int_at("recent_downloads") == 3
   })
 }
