@@ -1,7 +1,8 @@
 import tasks
 import server/scenarios { move_clock, Reply, TestClient }
+import ./samples { march }
 import ./scenes {
-  ask, extend, has_no_room, log_in, march, new_member, raw_head, reserve, resize, send, store,
+  ask, extend, has_no_room, log_in, new_member, raw_head, reserve, resize, send, store,
   with_members, with_server,
 }
 
@@ -11,7 +12,7 @@ with scenarios
 fn is_through(reply: Reply, day: Int) -> Bool {
   reply.status() == 200
     and reply.text_at("status") == "guaranteed"
-    and reply.text_at("guaranteed_through") == march(day)
+    and reply.text_at("guaranteed_through") == "{march(day)}"
 }
 
 fn is_granted(reply: Reply, through: Int) -> Bool {
@@ -19,7 +20,7 @@ fn is_granted(reply: Reply, through: Int) -> Bool {
 }
 
 fn is_cut_short(reply: Reply, through: Int) -> Bool {
-  is_through(reply, through) and reply.text_at("first_unfit_day") == march(through + 1)
+  is_through(reply, through) and reply.text_at("first_unfit_day") == "{march(through + 1)}"
 }
 
 fn is_conflict(reply: Reply, code: Str) -> Bool {
@@ -51,7 +52,8 @@ test "an extension counts from today, is saved, and leaves the rest of the file 
     scenarios.kill()
     scenarios.start([])
     after = ann.get("/files/{id}")
-    expect after.body == before.body.replace(march(6), march(14)) and after.body == reply.body
+    expect after.body == before.body.replace("{march(6)}", "{march(14)}")
+      and after.body == reply.body
     expect after.int_at("recent_downloads") == 1
     download = bob.get("/files/{id}/content")
     expect download.header("etag") == tag and download.body == "x".repeat(600)
@@ -264,7 +266,7 @@ test "extensions that race each other share no room, and the later date stands" 
 
     dates =
       [ann.get("/files/{a}"), bob.get("/files/{b}")].map(file => file.text_at("guaranteed_through"))
-    expect dates.sorted() == [march(4), march(10)]
+    expect dates.sorted() == ["{march(4)}", "{march(10)}"]
   })
 }
 

@@ -1,6 +1,7 @@
 // These run many times, with a crash, a power loss, a full disk or a failed sync at each write.
 import server/scenarios { TestClient }
-import ./scenes { ask, extend, has_no_room, march, new_member, send, store, with_server }
+import ./samples { march }
+import ./scenes { ask, extend, has_no_room, new_member, send, store, with_server }
 
 with scenarios
 
@@ -46,10 +47,10 @@ test "whatever fails, an extension that was granted is kept, and the file stays 
 
     reply = simulate(() => extend(ann, id, days: 5))
     if reply.end is :status(200) {
-      expect ann.get("/files/{id}").text_at("guaranteed_through") == march(8)
+      expect ann.get("/files/{id}").text_at("guaranteed_through") == "{march(8)}"
     }
 
-    expect extend(ann, id, days: 5).text_at("guaranteed_through") == march(8)
+    expect extend(ann, id, days: 5).text_at("guaranteed_through") == "{march(8)}"
     expect ann.get("/files/{id}/content").body == "x".repeat(60)
     expect ann.get("/forecast?days=1").int_at("days.0.guaranteed") == 60
   })

@@ -1,7 +1,7 @@
 import tasks
 import server/scenarios { anonymous, move_clock, TestClient }
-import ./file { File, ordinary_pool, Stage }
-import ./scenes { ask, extend, march, raw_head, reserve, resize, send, with_members }
+import ./samples { march, noon_on, offered }
+import ./scenes { ask, extend, raw_head, reserve, resize, send, with_members }
 
 with scenarios
 
@@ -50,16 +50,16 @@ test "the holders of the day that wouldn't fit are what's in the way" {
     flood = reserve(boss, 700, 10, 20).text_at("id")
     a = store_as(ann, "a.csv", size: 200, days: 30)
     offer = ask(ann, size: 300, days: 30)
-    expect offer.text_at("first_unfit_day") == march(10)
+    expect offer.text_at("first_unfit_day") == "{march(10)}"
     expect ann.delete("/files/{offer.text_at("id")}").status() == 204
 
     reply = ann.get("/holders{in_march(10)}")
-    expect reply.status() == 200 and reply.text_at("day") == march(10)
+    expect reply.status() == 200 and reply.text_at("day") == "{march(10)}"
     expect reply.json_at("holders.0") == holder_json("reservation", flood, q, 700, last_day: 20)
     expect reply.json_at("holders.1") == holder_json("file", a, "a.csv", 200, last_day: 31)
     for day in [10, 20] { expect listed(ann, in_march(day)) == "{q} 700, a.csv 200" }
     for day in [9, 21, 31] { expect listed(ann, in_march(day)) == "a.csv 200" }
-    expect listed(ann) == "a.csv 200" and ann.get("/holders").text_at("day") == march(1)
+    expect listed(ann) == "a.csv 200" and ann.get("/holders").text_at("day") == "{march(1)}"
     expect listed(ann, "?day=2027-04-01") == ""
   })
 }
@@ -98,11 +98,11 @@ test "an offer holds room, a lingering file holds none, and asking isn't a downl
     move_clock(48h)
     b = ask_as(ann, "b.csv", size: 100, days: 2)
     expect listed(ann) == "b.csv 100"
-    expect ann.get("/holders").text_at("holders.0.last_day") == march(5)
+    expect ann.get("/holders").text_at("holders.0.last_day") == "{march(5)}"
 
     expect extend(ann, a, days: 5).status() == 200
     expect listed(ann) == "a.csv 400, b.csv 100"
-    expect ann.get("/holders").text_at("holders.0.last_day") == march(8)
+    expect ann.get("/holders").text_at("holders.0.last_day") == "{march(8)}"
     expect ann.get("/files/{a}").int_at("recent_downloads") == 0
 
     expect ann.delete("/files/{b}").status() == 204
@@ -167,21 +167,13 @@ test "an upload under way holds its room until it lapses, as in the forecast" {
 }
 
 test "an offer that has lapsed but isn't withdrawn yet still holds its room, as nobody's" {
-  (now, day) = (Clock.now(), time.date(Clock.now() + 48h))
-  stage = Stage.new_offer(now, day)
+  (now, day) = (noon_on(10), march(12))
   var state = State { capacity: 100 }
-  state.add_file("a", File {
-    owner: "ann",
-    name: "a.csv",
-    size: 10,
-    guaranteed_through: day,
-    pool: ordinary_pool,
-    stage,
-  })
+  state.add_file("a", offered(10, last_day: 12))
 
   hidden = Holder { kind: :file, bytes: 10, last_day: day }
   expect largest_holders(state, "ann", now, day, 1).holders
-    == [Holder { ..hidden, id: "a", name: "a.csv" }]
+    == [Holder { ..hidden, id: "a", name: "q1.csv" }]
   expect largest_holders(state, "ann", now + 1h, day, 1).holders == [hidden]
 }
 

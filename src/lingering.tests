@@ -1,8 +1,7 @@
 import json
 import tasks
-import server/attachments
 import server/scenarios { move_clock, TestClient }
-import ./file { File, ordinary_pool }
+import ./samples { march, stored }
 import ./scenes { ask, has_no_room, log_in, new_member, reserve, resize, send, store, with_server }
 
 with scenarios
@@ -160,18 +159,9 @@ test "a guarantee that a corrected clock revives is honored" {
 }
 
 test "room is made a batch at a time, in the queue's order" {
-  (last_day, today) = (Date { year: 2027, month: 3, day: 1 }, Date { year: 2027, month: 3, day: 2 })
+  today = march(2)
   var state = State { capacity: 5 }
-  for id in ["a", "b", "c", "d", "e"] {
-    state.files.put(id, File {
-      owner: "ann",
-      name: "q1.csv",
-      size: 1,
-      guaranteed_through: last_day,
-      pool: ordinary_pool,
-      stage: :stored(attachments.fake_file("x")),
-    })
-  }
+  for id in ["a", "b", "c", "d", "e"] { state.files.put(id, stored(1, last_day: 1)) }
 
   for id in ["a", "a", "c"] { state.count_download(id, today) }
 

@@ -2,8 +2,8 @@
 // shares none of its code. Days and minutes are counted from 0, which is the start of March 1.
 import json
 import random
-import time { Date }
 import server/scenarios { Reply, TestClient }
+import ./samples { march }
 import ./scenes { ask, extend, log_in, new_member, raw_head, resize, resuming, send, with_server }
 
 with scenarios
@@ -39,13 +39,11 @@ data Model {
 
 fn Model.today(self) -> Int { @minute / minutes_per_day }
 
-const march_1 = Date { year: 2027, month: 3, day: 1 }
-
 // No step reaches further ahead than this.
 const horizon = 16
 
 fn date_of(day: Int) -> Text {
-  date = march_1.plus_days(day) else panic("it's a near date")
+  date = march(1).plus_days(day) else panic("it's a near date")
   "{date}"
 }
 
@@ -244,7 +242,7 @@ fn Model.pass_time(edit self, ticks: Int, is_server_down: Bool) {
 
   if is_server_down { scenarios.kill() }
   now = Moment.from_ms(scenarios.checkpoint().at)
-  scenarios.move_clock(march_1.start_of_day() + 1m * minute - now)
+  scenarios.move_clock(march(1).start_of_day() + 1m * minute - now)
   if is_server_down { scenarios.start([]) }
   scenarios.wait(3s)  // for the job that withdraws offers
 }

@@ -2,7 +2,8 @@ import tasks
 import server/attachments
 import server/saved_state
 import server/scenarios
-import ./scenes { ask, has_no_room, log_in, march, new_member, reserve, resize, with_server }
+import ./samples { march, noon_on }
+import ./scenes { ask, has_no_room, log_in, new_member, reserve, resize, with_server }
 
 with scenarios
 
@@ -12,11 +13,12 @@ test "an offer that's shorter than requested names the first day that wouldn't f
     _ = reserve(log_in("boss"), 70, 25, 31)
 
     full = ask(ann, size: 30, days: 28)
-    expect full.text_at("guaranteed_through") == march(29) and not full.contains("first_unfit_day")
+    expect full.text_at("guaranteed_through") == "{march(29)}"
+      and not full.contains("first_unfit_day")
 
     short = ask(ann, size: 1, days: 28)
-    expect short.status() == 201 and short.text_at("guaranteed_through") == march(24)
-    expect short.text_at("first_unfit_day") == march(25)
+    expect short.status() == 201 and short.text_at("guaranteed_through") == "{march(24)}"
+    expect short.text_at("first_unfit_day") == "{march(25)}"
 
     expect has_no_room(ask(ann, size: 70, days: 1), 1)
   })
@@ -60,7 +62,7 @@ test "a reservation's room goes only to files that name it while it's open" {
     scenarios.move_clock(48h)
     expect has_no_room(ask(ann, 21, 2), 3)
     expect ask(ann, 20, 2).status() == 201
-    expect ask(ann, 80, 2, reservation: flood).text_at("guaranteed_through") == march(5)
+    expect ask(ann, 80, 2, reservation: flood).text_at("guaranteed_through") == "{march(5)}"
 
     // The guarantee outlives the reservation that it drew on.
     expect boss.delete("/reservations/{flood}").status() == 204
@@ -104,7 +106,7 @@ test "if only today fits, the offer is for today, and lapses at midnight" {
     _ = reserve(log_in("boss"), 100, 2, 2)
     scenarios.move_clock(14h + 30m)
     offer = ask(ann, size: 1, days: 5)
-    expect offer.text_at("guaranteed_through") == march(1)
+    expect offer.text_at("guaranteed_through") == "{march(1)}"
     expect offer.text_at("upload_by").starts_with("{march(2)}T00:00:00")
   })
 }
@@ -112,7 +114,7 @@ test "if only today fits, the offer is for today, and lapses at midnight" {
 // Makes the changes that store 10 bytes for Ann at noon on a day of March, and returns whether the
 // rules allow the offer. A scene would take minutes to store 10,000 files.
 fn try_to_store(edit state: State, id: Str, day: Int, days: Days) -> Bool {
-  noon = (Date.of(2027, 3, day) else panic("March has that day")).start_of_day() + 12h
+  noon = noon_on(day)
   var offered = copy state, tx = saved_state.fake_tx("ann", noon)
   _ = add_offer(edit offered, id, "ann", noon, Wanted {
     name: "q1.csv",

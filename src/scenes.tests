@@ -3,6 +3,7 @@
 import json
 import server/scenarios { Reply, TestClient, anonymous, as_user }
 import ./main
+import ./samples { march }
 
 // The server's capacity has never been set.
 pub fn with_new_server(scene: fn()) {
@@ -43,8 +44,6 @@ pub fn new_member(name: Str) -> TestClient {
   log_in(name)
 }
 
-pub fn march(day: Int) -> Text { "2027-03-{day.zero_pad(2)}" }
-
 // `first` and `last` are days of March.
 pub fn reserve(admin: TestClient, bytes: Int, first: Int, last: Int) -> Reply {
   body = json.object()
@@ -56,7 +55,7 @@ pub fn reserve(admin: TestClient, bytes: Int, first: Int, last: Int) -> Reply {
 }
 
 pub fn has_no_room(reply: Reply, day: Int) -> Bool {
-  reply.status() == 409 and reply.text_at("first_unfit_day") == march(day)
+  reply.status() == 409 and reply.text_at("first_unfit_day") == "{march(day)}"
 }
 
 // Unless it's given a name, the file is named for the member, as in ann.csv.

@@ -1,3 +1,5 @@
+import ./samples { march }
+
 type Small = Int where 1 <= it <= 3
 
 data Drawn { kind: Kind, is_hidden: Bool, bytes: Small, last_day: Small }
@@ -5,8 +7,8 @@ data Drawn { kind: Kind, is_hidden: Bool, bytes: Small, last_day: Small }
 test "a shortlist is the start of all the holders, sorted" (drawn: List<Drawn>, limit: Small) {
   var list = Shortlist(limit), all = List<Holder>()
   for i, Drawn { kind, is_hidden, bytes, last_day } in drawn {
-    date = Date.of(2027, 3, last_day) else panic("March has that day")
-    holder = Holder { kind, id: if is_hidden { none } else { "{i}" }, bytes, last_day: date }
+    id: Text? = if is_hidden { none } else { "{i}" }
+    holder = Holder { kind, id, bytes, last_day: march(last_day) }
     list.add(holder)
     all.push(holder)
   }

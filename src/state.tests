@@ -1,14 +1,12 @@
 // These tests break each rule in `State.rules` on purpose. The routes never do, so nothing else
 // would notice if a rule were weakened or removed.
 import server/attachments
-import ./file { Stage }
-
-fn march(day: Int) -> Date { Date.of(2027, 3, day) else panic("March has that day") }
+import ./samples { march, noon_on, offered, stored }
 
 // Returns whether the rules let `user_id` make this edit at noon on March 10.
 fn is_allowed(before: State, user_id: Str, make_edit: fn(edit State)) -> Bool {
   role = if user_id == "admin" { admin_role } else { 0 }
-  var after = copy before, tx = saved_state.fake_tx(user_id, march(10).start_of_day() + 12h, role)
+  var after = copy before, tx = saved_state.fake_tx(user_id, noon_on(10), role)
   make_edit(edit after)
   saved_state.run_rules(before, after, edit tx)
   tx.broken_rule is none
@@ -36,18 +34,6 @@ test "reservations fit on every day" {
   expect not is_allowed(before, "admin", state => state.capacity = 59)
 }
 
-fn offered(size: ByteCount, last_day: Int) -> File {
-  stage = Stage.new_offer(march(10).start_of_day() + 12h, march(last_day))
-  File {
-    owner: "ann",
-    name: "q1.csv",
-    size,
-    guaranteed_through: march(last_day),
-    pool: ordinary_pool,
-    stage,
-  }
-}
-
 test "a guarantee fits on each of its days" {
   var before = empty()
   reserve(edit before, 60, 20, 25)
@@ -63,10 +49,6 @@ test "a member has at most 10,000 files" {
   expect is_allowed(before, "ann", state => state.files.put("a", offered(1, 10)))
   before.files.put("a", offered(1, 10))
   expect not is_allowed(before, "ann", state => state.files.put("b", offered(1, 10)))
-}
-
-fn stored(size: ByteCount, last_day: Int) -> File {
-  File { ..offered(size, last_day), stage: :stored(attachments.fake_file("x".repeat(size))) }
 }
 
 test "a member's own files count toward the 10,000 just until their last day has ended" {

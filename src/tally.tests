@@ -1,4 +1,4 @@
-fn march(day: Int) -> Date { Date.of(2027, 3, day) else panic("March has that day") }
+import ./samples { march }
 
 test "a download counts for seven days" {
   var tally = Tally {}

@@ -1,10 +1,9 @@
 import json
 import tasks
-import time { Date }
 import server/saved_state
 import server/scenarios { anonymous, move_clock, TestClient, wait }
-import ./file { ordinary_pool, Stage }
 import ./queue { Place }
+import ./samples { noon_on, offered, stored }
 import ./scenes {
   ask, has_first_byte, log_in, new_member, raw_head, resize, send, store, with_server,
 }
@@ -551,7 +550,7 @@ test "no name keeps a file from being downloaded" {
 type Progress = waiting | sending(File) | saved | refused(Int)
 data Upload { id: Text, body: Text, progress: Progress = :waiting }
 
-const noon = Date { year: 2027, month: 3, day: 10 }.start_of_day() + 12h
+const noon = noon_on(10)
 
 fn Upload.is_over(self) -> Bool { @progress is :saved | :refused(_) }
 
@@ -596,23 +595,15 @@ fn try_every_order(state: State, uploads: [Upload], check: fn(State, [Upload])) 
   orders
 }
 
-fn file_of(size: Int, last_day: Int, stage: Stage) -> File {
-  guaranteed_through = Date.of(2027, 3, last_day) else panic("March has that day")
-  File { owner: "ann", name: "q1.csv", size, guaranteed_through, pool: ordinary_pool, stage }
-}
-
 test "in every order, overlapping uploads take just the room that they need, and one copy is kept" {
   set_time_limit(120s)
   var start = State { capacity: 11 }
-  one_byte = Stage.stored(attachments.fake_file("x"))
-  start.files.put("guaranteed", file_of(1, last_day: 10, one_byte))
-  for i in 0..10 {
-    start.files.put("old {i}", file_of(1, last_day: 9, one_byte))
-  }
+  start.files.put("guaranteed", stored(1, last_day: 10))
+  for i in 0..10 { start.files.put("old {i}", stored(1, last_day: 9)) }
 
   start.count_download("old 0", time.date(noon))
-  start.files.put("a", file_of(3, last_day: 11, :offered(noon + 1h)))
-  start.files.put("b", file_of(5, last_day: 11, :offered(noon + 1h)))
+  start.files.put("a", offered(3, last_day: 11))
+  start.files.put("b", offered(5, last_day: 11))
 
   uploads = [("a", "111"), ("a", "222"), ("b", "33333")].map(((id, body)) => Upload { id, body })
   orders = try_every_order(start, uploads[..], (state, ended) => {
@@ -632,11 +623,9 @@ test "an upload that begins by its deadline goes ahead, however long making its 
   (wait_to_begin, time_per_change) = (each(0s, 30m, 1h - 1ms), each(1ms, 1m, 59m))
   batches = each(1, 2, 20)
   var state = State { capacity: batches }
-  for i in 0..batches {
-    state.files.put("old {i}", file_of(1, last_day: 9, :stored(attachments.fake_file("x"))))
-  }
+  for i in 0..batches { state.files.put("old {i}", stored(1, last_day: 9)) }
 
-  state.files.put("a", file_of(batches, last_day: 11, :offered(noon + 1h)))
+  state.files.put("a", offered(batches, last_day: 11))
   for batch in 1..=batches {
     tx = saved_state.fake_tx("ann", noon + wait_to_begin + time_per_change * (batch - 1))
     begun = try_to_begin(edit state, tx, "a", max_removals: 1)
@@ -648,11 +637,9 @@ test "an offer whose upload stops while making room lapses in an hour, or as its
   midnight = noon + 12h
   (now, deadline) = each((noon, noon + 1h), (midnight - 1m, midnight))
   var state = State { capacity: 2 }
-  for id in ["old 1", "old 2"] {
-    state.files.put(id, file_of(1, last_day: 9, :stored(attachments.fake_file("x"))))
-  }
+  for id in ["old 1", "old 2"] { state.files.put(id, stored(1, last_day: 9)) }
 
-  state.files.put("a", file_of(2, last_day: 10, :offered(now + 1s)))
+  state.files.put("a", File { ..offered(2, last_day: 10), stage: :offered(now + 1s) })
   expect try_to_begin(edit state, saved_state.fake_tx("ann", now), "a", max_removals: 1) is none
   expect state.files.get("a")?.stage == some(:offered(deadline))
 }
@@ -685,8 +672,8 @@ fn fill_queue(edit state: State, now: Moment, count: Size, popularity: Popularit
     }
   }
 
-  offer = file_of(state.capacity * 9 / 10, 1, Stage.new_offer(now, today))
-  state.files.put("wanted", File { ..offer, owner: "", guaranteed_through: today })
+  offer = offered(state.capacity * 9 / 10, last_day: today.day)
+  state.files.put("wanted", File { ..offer, owner: "", stage: Stage.new_offer(now, today) })
 }
 
 fn queue_now() -> List<Place> {
