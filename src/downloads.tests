@@ -158,12 +158,6 @@ fn recent_downloads(owner: TestClient, id: Str) -> Int {
 // No two stretches of it are alike.
 fn hundred_bytes() -> Text { List.filled_by(50, i => i.zero_pad(2)).join("") }
 
-fn store_text(owner: TestClient, contents: Str) -> Text {
-  id = ask(owner, contents.size, days: 1).text_at("id")
-  expect send(owner, id, contents).status() == 200
-  id
-}
-
 // A scene loses what a broken connection had buffered, so this resumes from an arbitrary byte.
 test "a download that isn't read for 90 s is broken off, and resumes without counting again" {
   with_server(() => {
@@ -185,7 +179,7 @@ test "a range counts only from the first byte" {
   with_server(() => {
     (ann, bob, contents) = (new_member("ann"), new_member("bob"), hundred_bytes())
     _ = resize(log_in("boss"), 1_000)
-    id = store_text(ann, contents)
+    id = store(ann, size: 100, days: 1, contents: contents)
     path = "/files/{id}/content"
 
     // Each case has the range, the first byte that's sent, and the count afterward.
@@ -239,7 +233,7 @@ fn many_ranges() -> List<Text> {
 test "any range gets the bytes that its reply names, or without If-Range the whole file" {
   with_server(() => {
     (ann, contents) = (new_member("ann"), hundred_bytes())
-    id = store_text(ann, contents)
+    id = store(ann, size: 100, days: 1, contents: contents)
     path = "/files/{id}/content"
     tag = ann.get(path).header("etag")
 
@@ -290,7 +284,7 @@ test "a stored file that can't be read is a server error, and doesn't count" {
   damage = each(Damage.all)
   with_server(() => {
     ann = new_member("ann")
-    id = store_text(ann, "north,12345")
+    id = store(ann, size: 11, days: 1, contents: "north,12345")
     ranged = resuming(ann, "/files/{id}/content").with_header("range", "bytes=0-0")
     expect ann.get("/files/{id}/content").status() == 200
     scenarios.main_host().edit_disk(disk => {

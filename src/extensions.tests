@@ -185,8 +185,7 @@ test "a file whose reservation has ended or was canceled is extended in free roo
   (is_canceled, days_stored) = (each(false, true), each(1, 4))
   with_members((boss, ann, _) => {
     own = reserve(boss, 500, 1, if is_canceled { 20 } else { 2 }).text_at("id")
-    id = ask(ann, size: 400, days: days_stored, reservation: own).text_at("id")
-    expect send(ann, id, "x".repeat(400)).status() == 200
+    id = store(ann, size: 400, days: days_stored, reservation: own)
     if is_canceled { expect boss.delete("/reservations/{own}").status() == 204 }
     next = reserve(boss, 700, 9, 12).text_at("id")
     move_clock(48h)

@@ -1,24 +1,12 @@
 import tasks
 import server/scenarios { anonymous, move_clock, TestClient }
 import ./samples { march, noon_on, offered }
-import ./scenes { ask, extend, raw_head, reserve, resize, send, with_members }
+import ./scenes { ask, extend, raw_head, reserve, resize, store, with_members }
 
 with scenarios
 
 // The name that `reserve` gives a reservation.
 const q = "quarter's end"
-
-fn ask_as(member: TestClient, name: Str, size: Int, days: Int, flood: Str? = none) -> Text {
-  var body = json.object().put("name", name).put("size", size).put("days", days)
-  if flood is some(id) { body = body.put("reservation", id) }
-  member.post("/files", body.finish()).text_at("id")
-}
-
-fn store_as(member: TestClient, name: Str, size: Int, days: Int, flood: Str? = none) -> Text {
-  id = ask_as(member, name, size, days, flood)
-  expect send(member, id, "x".repeat(size)).status() == 200
-  id
-}
 
 // Each holder's name and bytes, as in "a.csv 300, ? 200", and then any other bytes.
 fn listed(member: TestClient, query: Str = "") -> Text {
@@ -48,7 +36,7 @@ fn holder_json(kind: Str, id: Str, name: Str, bytes: Int, last_day: Int) -> Text
 test "the holders of the day that wouldn't fit are what's in the way" {
   with_members((boss, ann, _) => {
     flood = reserve(boss, 700, 10, 20).text_at("id")
-    a = store_as(ann, "a.csv", size: 200, days: 30)
+    a = store(ann, size: 200, days: 30, name: "a.csv")
     offer = ask(ann, size: 300, days: 30)
     expect offer.text_at("first_unfit_day") == "{march(10)}"
     expect ann.delete("/files/{offer.text_at("id")}").status() == 204
@@ -67,10 +55,10 @@ test "the holders of the day that wouldn't fit are what's in the way" {
 test "a reservation holds just what's unused of it on that day" {
   with_members((boss, ann, _) => {
     flood = reserve(boss, 500, 1, 5).text_at("id")
-    _ = store_as(ann, "a.csv", size: 300, days: 2, flood: flood)
+    _ = store(ann, size: 300, days: 2, reservation: flood, name: "a.csv")
     expect listed(ann) == "a.csv 300, {q} 200"
 
-    _ = store_as(ann, "b.csv", size: 250, days: 1, flood: flood)
+    _ = store(ann, size: 250, days: 1, reservation: flood, name: "b.csv")
     expect listed(ann) == "a.csv 300, b.csv 250"
     expect listed(ann, in_march(3)) == "a.csv 300, {q} 200"
     expect listed(ann, in_march(4)) == "{q} 500"
@@ -83,9 +71,9 @@ test "a reservation holds just what's unused of it on that day" {
 test "the most bytes come first, then the earlier last day, and then a reservation" {
   with_members((boss, ann, _) => {
     _ = reserve(boss, 100, 1, 6)
-    _ = store_as(ann, "a.csv", size: 100, days: 5)
-    _ = store_as(ann, "b.csv", size: 100, days: 2)
-    _ = store_as(ann, "c.csv", size: 400, days: 9)
+    _ = store(ann, size: 100, days: 5, name: "a.csv")
+    _ = store(ann, size: 100, days: 2, name: "b.csv")
+    _ = store(ann, size: 400, days: 9, name: "c.csv")
     expect listed(ann) == "c.csv 400, b.csv 100, {q} 100, a.csv 100"
     expect listed(ann, "?limit=4") == listed(ann)
     expect listed(ann, "?limit=2") == "c.csv 400, b.csv 100, and 200"
@@ -94,9 +82,9 @@ test "the most bytes come first, then the earlier last day, and then a reservati
 
 test "an offer holds room, a lingering file holds none, and asking isn't a download" {
   with_members((_, ann, _) => {
-    a = store_as(ann, "a.csv", size: 400, days: 1)
+    a = store(ann, size: 400, days: 1, name: "a.csv")
     move_clock(48h)
-    b = ask_as(ann, "b.csv", size: 100, days: 2)
+    b = ask(ann, size: 100, days: 2, name: "b.csv").text_at("id")
     expect listed(ann) == "b.csv 100"
     expect ann.get("/holders").text_at("holders.0.last_day") == "{march(5)}"
 
@@ -140,9 +128,9 @@ test "of 10,000 holders, the largest are listed and the rest are added up" {
 
 test "another member's file is listed without its id or name, even to an administrator" {
   with_members((boss, ann, bob) => {
-    _ = store_as(bob, "layoffs.csv", size: 300, days: 4)
-    _ = store_as(ann, "a.csv", size: 200, days: 4)
-    _ = ask_as(bob, "bonuses.csv", size: 200, days: 4)
+    _ = store(bob, size: 300, days: 4, name: "layoffs.csv")
+    _ = store(ann, size: 200, days: 4, name: "a.csv")
+    expect ask(bob, size: 200, days: 4, name: "bonuses.csv").status() == 201
     expect listed(ann) == "? 300, a.csv 200, ? 200"
     expect listed(bob) == "layoffs.csv 300, bonuses.csv 200, ? 200"
     expect listed(boss) == "? 300, ? 200, ? 200"
@@ -155,7 +143,7 @@ test "another member's file is listed without its id or name, even to an adminis
 
 test "an upload under way holds its room until it lapses, as in the forecast" {
   with_members((_, ann, _) => {
-    id = ask_as(ann, "a.csv", size: 10, days: 5)
+    id = ask(ann, size: 10, days: 5, name: "a.csv").text_at("id")
     _ = scenarios.write("upload", raw_head(ann, "PUT /files/{id}/content", 10) + "x", 1s)
     expect ann.get("/files/{id}").text_at("status") == "uploading" and listed(ann) == "a.csv 10"
 
@@ -183,8 +171,8 @@ test "while others draw on a reservation, each list of holders is of one moment"
     (_, _, lists) = simulate(
       only: [],
       () => tasks.all(
-        () => ask_as(ann, "a.csv", size: 300, days: 2, flood: flood),
-        () => ask_as(bob, "b.csv", size: 150, days: 2, flood: flood),
+        () => ask(ann, size: 300, days: 2, reservation: flood, name: "a.csv").text_at("id"),
+        () => ask(bob, size: 150, days: 2, reservation: flood, name: "b.csv").text_at("id"),
         () => List.filled_by(3, _ => listed(ann)),
       ),
     )

@@ -1,6 +1,5 @@
 // Members share a disk, so they can tell how large each other's files are, when their guarantees
 // end and how they rank. These tests play a scene twice, and fail if any reply tells them more.
-import json
 import server/scenarios { anonymous, Reply, TestClient }
 import server/two_worlds
 import ./scenes { ask, extend, log_in, new_member, reserve, resize, send, store, with_server }
@@ -13,10 +12,9 @@ type Status = offered | guaranteed | lingering
 // header turns their downloads into 412s, and no other route reads it.
 fn without_downloads(member: TestClient) -> TestClient { member.with_header("if-match", `"none"`) }
 
-// Asks for a file of five bytes, and uploads it unless it's to stay an offer.
-fn add_file(owner: TestClient, name: Str, contents: Str, status: Status) -> Reply {
-  wanted = json.object().put("name", name).put("size", 5).put("days", 1).finish()
-  offer = owner.post("/files", wanted)
+// `two_worlds` needs a reply, so this returns the offer, even if it then takes it up.
+fn make_secret(owner: TestClient, name: Text, contents: Str, status: Status) -> Reply {
+  offer = ask(owner, contents.size, days: 1, name: name)
   if status != :offered {
     expect send(owner, offer.text_at("id"), contents).status() == 200
   }
@@ -35,8 +33,8 @@ test "no reply to anyone else depends on a file's name, its contents or whose it
     _ = worlds.secretly_either(
       owner: ann,
       outsiders: [without_downloads(bob), without_downloads(boss), anonymous()],
-      () => add_file(ann, "layoffs.csv", "north", status),
-      () => add_file(cy, "q1.csv", "south", status),
+      () => make_secret(ann, "layoffs.csv", "north", status),
+      () => make_secret(cy, "q1.csv", "south", status),
     )
     _ = store(bob, size: 10, days: 1)
     if status == :lingering { scenarios.move_clock(48h) }

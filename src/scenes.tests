@@ -76,10 +76,17 @@ pub fn send(member: TestClient, id: Str, contents: Str) -> Reply {
   member.call_with_bytes("PUT", "/files/{id}/content", contents)
 }
 
-// Uploads a file, and returns its id.
-pub fn store(member: TestClient, size: Int, days: Int) -> Text {
-  id = ask(member, size, days).text_at("id")
-  expect send(member, id, "x".repeat(size)).status() == 200
+// Uploads a file, and returns its id. Unless it's given contents, each of its bytes is an x.
+pub fn store(
+  member: TestClient,
+  size: Int,
+  days: Int,
+  reservation: Str? = none,
+  name: Text? = none,
+  contents: Text? = none,
+) -> Text {
+  id = ask(member, size, days, reservation, name).text_at("id")
+  expect send(member, id, contents else "x".repeat(size)).status() == 200
   id
 }
 

@@ -1,4 +1,3 @@
-import json
 import tasks
 import server/saved_state
 import server/scenarios { anonymous, move_clock, TestClient, wait }
@@ -537,9 +536,7 @@ test "no name keeps a file from being downloaded" {
   with_server(() => {
     ann = new_member("ann")
     for name in ["a\r\nset-cookie: x", `"; q=`, "../../etc", " ", "売".repeat(85)] {
-      wanted = json.object().put("name", name).put("size", 1).put("days", 1).finish()
-      id = ann.post("/files", wanted).text_at("id")
-      expect send(ann, id, "x").status() == 200
+      id = store(ann, size: 1, days: 1, name: name)
       expect ann.get("/files/{id}/content").body == "x"
     }
   })
