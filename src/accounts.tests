@@ -1,5 +1,6 @@
 import json
 import server/scenarios { anonymous, as_user, TestClient }
+import ./connections { send_last_byte, stall_upload }
 import ./scenes { login_of, new_member, with_server }
 
 with scenarios
@@ -116,9 +117,9 @@ test "an upload outlasts 100 more logins, and logging out ends just that session
   with_server(() => {
     first = new_member("ann")
     id = scenes.ask(first, size: 50, days: 1).text_at("id")
-    scenes.send_all_but_last_byte(first, id, size: 50)
+    stall_upload("upload", first, id, size: 50)
     later = List.filled_by(100, _ => scenes.log_in("ann"))
-    expect scenes.send_last_byte(id) == "HTTP/1.1 200 OK"
+    expect send_last_byte("upload") == "HTTP/1.1 200 OK"
 
     expect first.get("/files").status() == 200
     expect first.post("/logout", "").status() == 204

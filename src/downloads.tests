@@ -1,21 +1,13 @@
 // What becomes of a download when its file goes, and when it's resumed.
 import tasks
 import server/scenarios { move_clock, TestClient, wait }
+import ./connections { large_size, stall_download }
 import ./scenes {
-  ask, extend, has_first_byte, log_in, new_member, raw_head, resize, resuming, send, store,
-  with_server,
+  ask, extend, free_bytes, has_first_byte, log_in, new_member, resize, resuming, send,
+  set_free_bytes, store, with_server,
 }
 
 with scenarios
-
-// This is far more than a connection can buffer.
-const large_size = 4_000_000
-
-// Begins a download on a connection of this name, and reads none of it.
-fn stall(connection: Str, member: TestClient, id: Str) {
-  _ = scenarios.write(connection, raw_head(member, "GET /files/{id}/content", size: 0), 0s)
-  wait(100ms)
-}
 
 type Ending = whole | broken_off
 
@@ -31,14 +23,12 @@ fn finish_reading(connection: Str) -> Ending {
   :whole
 }
 
-fn free_bytes() -> Int { scenarios.main_host().edit_disk(disk => disk.free_bytes) }
-
 test "deleting a file breaks off its stalled download, and frees its bytes" {
   with_server(() => {
     (ann, bob) = (new_member("ann"), new_member("bob"))
     _ = resize(log_in("boss"), large_size)
     id = store(ann, large_size, days: 1)
-    stall("bob", bob, id)
+    stall_download("bob", bob, id)
 
     free_before = free_bytes()
     expect ann.with_timeout(1s).delete("/files/{id}").status() == 204
@@ -52,10 +42,10 @@ test "an upload that was offered a lingering file's room gets it from a stalled 
   with_server(() => {
     (ann, bob, cy) = (new_member("ann"), new_member("bob"), new_member("cy"))
     _ = resize(log_in("boss"), large_size)
-    scenarios.main_host().edit_disk(disk => { disk.free_bytes = large_size * 3 / 2 })
+    set_free_bytes(large_size * 3 / 2)
     id = store(ann, large_size, days: 1)
     move_clock(48h)
-    stall("bob", bob, id)
+    stall_download("bob", bob, id)
 
     offer = ask(cy, large_size, days: 5).text_at("id")
     expect send(cy.with_timeout(1m), offer, "n".repeat(large_size)).status() == 200
@@ -91,9 +81,13 @@ test "however a file goes, each download of it ends in 5 s, and no other downloa
     for _ in 0..2 { _ = ann.get("/files/{staying}/content") }
     for id in [going, staying] {
       tag = ann.get("/files/{id}/content").header("etag")
-      stall("0 {id}", ann, id)
-      stall("1 {id}", boss.with_header("if-match", tag), id)
-      stall("2 {id}", boss.with_header("if-range", tag).with_header("range", "bytes=9-"), id)
+      stall_download("0 {id}", ann, id)
+      stall_download("1 {id}", boss.with_header("if-match", tag), id)
+      stall_download(
+        "2 {id}",
+        boss.with_header("if-range", tag).with_header("range", "bytes=9-"),
+        id,
+      )
     }
 
     free_before = free_bytes()
@@ -111,7 +105,7 @@ test "a download outlasts its file's guarantee, and an upload that doesn't need 
     _ = resize(log_in("boss"), 3 * large_size)
     id = store(ann, large_size, days: 1)
     move_clock(38h + 59m + 45s)
-    stall("bob", bob, id)
+    stall_download("bob", bob, id)
     expect ann.get("/files/{id}").text_at("status") == "guaranteed"
 
     wait(20s)
@@ -127,8 +121,8 @@ test "a download outlasts 100 more logins, but not its own session" {
     _ = resize(log_in("boss"), large_size)
     (ann, leaver) = (new_member("ann"), log_in("ann"))
     id = store(ann, large_size, days: 1)
-    stall("ann", ann, id)
-    stall("leaver", leaver, id)
+    stall_download("ann", ann, id)
+    stall_download("leaver", leaver, id)
 
     expect leaver.post("/logout", "").status() == 204
     for _ in 0..100 { _ = log_in("ann") }
@@ -143,7 +137,7 @@ test "a download goes on while its file is extended" {
     (ann, bob) = (new_member("ann"), new_member("bob"))
     _ = resize(log_in("boss"), large_size)
     id = store(ann, large_size, days: 1)
-    stall("bob", bob, id)
+    stall_download("bob", bob, id)
 
     expect extend(ann, id, days: 5).int_at("recent_downloads") == 1
     wait(10s)
@@ -164,7 +158,7 @@ test "a download that isn't read for 90 s is broken off, and resumes without cou
     (ann, bob) = (new_member("ann"), new_member("bob"))
     _ = resize(log_in("boss"), large_size)
     id = store(ann, large_size, days: 1)
-    stall("bob", bob, id)
+    stall_download("bob", bob, id)
     wait(90s)
     expect finish_reading("bob") == :broken_off
 
@@ -265,8 +259,8 @@ test "a download from the first byte counts while it's running, and a crash does
     _ = resize(log_in("boss"), large_size)
     id = store(ann, large_size, days: 1)
     ranged = ann.with_header("range", "bytes=0-")
-    stall("plain", ranged, id)
-    stall(
+    stall_download("plain", ranged, id)
+    stall_download(
       "guarded",
       ranged.with_header("if-range", ann.get("/files/{id}/content").header("etag")),
       id,

@@ -1,9 +1,10 @@
 import tasks
 import server/scenarios { move_clock, Reply, TestClient }
+import ./connections { stall_upload }
 import ./samples { march }
 import ./scenes {
-  ask, extend, has_no_room, log_in, new_member, raw_head, reserve, resize, send, store,
-  with_members, with_server,
+  ask, extend, has_no_room, log_in, new_member, reserve, resize, send, store, with_members,
+  with_server,
 }
 
 with scenarios
@@ -214,7 +215,7 @@ test "only its owner extends a file, by 1 to 3,650 days, and only once it's uplo
 
     offer = ask(ann, size: 10, days: 5).text_at("id")
     for days in [1, 9] { expect is_conflict(extend(ann, offer, days), "not_uploaded") }
-    _ = scenarios.write("upload", raw_head(ann, "PUT /files/{offer}/content", 10) + "x", 1s)
+    stall_upload("upload", ann, offer, size: 10, unsent: 9)
     expect ann.get("/files/{offer}").text_at("status") == "uploading"
     expect is_conflict(extend(ann, offer, days: 9), "not_uploaded")
   })

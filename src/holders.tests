@@ -1,7 +1,8 @@
 import tasks
 import server/scenarios { anonymous, move_clock, TestClient }
+import ./connections { stall_upload }
 import ./samples { march, noon_on, offered }
-import ./scenes { ask, extend, raw_head, reserve, resize, store, with_members }
+import ./scenes { ask, extend, reserve, resize, store, with_members }
 
 with scenarios
 
@@ -144,7 +145,7 @@ test "another member's file is listed without its id or name, even to an adminis
 test "an upload under way holds its room until it lapses, as in the forecast" {
   with_members((_, ann, _) => {
     id = ask(ann, size: 10, days: 5, name: "a.csv").text_at("id")
-    _ = scenarios.write("upload", raw_head(ann, "PUT /files/{id}/content", 10) + "x", 1s)
+    stall_upload("upload", ann, id, size: 10, unsent: 9)
     expect ann.get("/files/{id}").text_at("status") == "uploading" and listed(ann) == "a.csv 10"
 
     scenarios.close("upload")

@@ -2,7 +2,9 @@ import json
 import tasks
 import server/scenarios { move_clock, TestClient }
 import ./samples { march, stored }
-import ./scenes { ask, has_no_room, log_in, new_member, reserve, resize, send, store, with_server }
+import ./scenes {
+  ask, has_no_room, log_in, new_member, reserve, resize, send, set_free_bytes, store, with_server,
+}
 
 with scenarios
 
@@ -138,7 +140,7 @@ test "an upload isn't refused because the files that made way for it are still b
     move_clock(48h)
 
     // The capacity is well below what the disk holds.
-    scenarios.main_host().edit_disk(disk => { disk.free_bytes = 2_000_000 })
+    set_free_bytes(2_000_000)
     id = ask(boss, size: 4_000_000, days: 1).text_at("id")
     expect send(boss, id, "x".repeat(4_000_000)).status() == 200
   })

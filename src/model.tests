@@ -3,8 +3,9 @@
 import json
 import random
 import server/scenarios { Reply, TestClient }
+import ./connections { stall_upload }
 import ./samples { march }
-import ./scenes { ask, extend, log_in, new_member, raw_head, resize, resuming, send, with_server }
+import ./scenes { ask, extend, log_in, new_member, resize, resuming, send, with_server }
 
 with scenarios
 
@@ -189,8 +190,7 @@ fn Model.upload(edit self, edit rng: random.Rng, member: TestClient, id: Str) {
     expect send(member, id, "x".repeat(file.size)).text_at("error") == "already_uploaded"
   } else if rng.below(3) == 0 {
     connection = "upload {rng.below(1 << 60)}"
-    head = raw_head(member, "PUT /files/{id}/content", file.size)
-    _ = scenarios.write(connection, head + "?".repeat(file.size - 1), 200ms)
+    stall_upload(connection, member, id, file.size)
     if rng.below(4) == 0 { restart(edit rng) }
     scenarios.close(connection)
 

@@ -107,21 +107,8 @@ pub fn has_first_byte(reply: Reply) -> Bool {
     or reply.status() == 206 and reply.header("content-range").starts_with("bytes 0-")
 }
 
-// The head of a request whose body has `size` bytes, for a test that works the connection itself.
-pub fn raw_head(member: TestClient, route: Str, size: Int) -> Text {
-  headers = member.headers.map(((name, value)) => "{name}: {value}\r\n").join("")
-  "{route} HTTP/1.1\r\nhost: 127.0.0.1\r\ncontent-length: {size}\r\n{headers}\r\n"
-}
+pub fn free_bytes() -> Int { scenarios.main_host().edit_disk(disk => disk.free_bytes) }
 
-// Begins an upload, and leaves it under way until `send_last_byte`.
-pub fn send_all_but_last_byte(member: TestClient, id: Str, size: Int) {
-  head = raw_head(member, "PUT /files/{id}/content", size)
-  _ = scenarios.write(id, head + "x".repeat(size - 1), 1s)
-}
-
-// Returns the reply's status line.
-pub fn send_last_byte(id: Str) -> Text {
-  reply = scenarios.write_bytes_until(id, "x", 1m, got => got.bytes().contains("}"))
-  scenarios.close(id)
-  reply.bytes().cut('\r').0.utf8_lossy()
+pub fn set_free_bytes(bytes: Int) {
+  scenarios.main_host().edit_disk(disk => { disk.free_bytes = bytes })
 }

@@ -1,10 +1,13 @@
 import tasks
 import server/saved_state
 import server/scenarios { anonymous, move_clock, TestClient, wait }
+import ./connections {
+  finish_request, large_size, raw_head, send_large, send_last_byte, stall_download, stall_upload,
+}
 import ./queue { Place }
 import ./samples { noon_on, offered, stored }
 import ./scenes {
-  ask, has_first_byte, log_in, new_member, raw_head, resize, send, store, with_server,
+  ask, has_first_byte, log_in, new_member, resize, send, set_free_bytes, store, with_server,
 }
 
 with scenarios
@@ -92,9 +95,7 @@ test "an upload that's refused for its headers removes no file, and stops no oth
 fn send_framed(member: TestClient, id: Str, framing: Str, body: Str) -> Text {
   head = raw_head(member, "PUT /files/{id}/content", size: 0)
   request = head.replace("content-length: 0\r\n", framing) + body
-  reply = scenarios.write_bytes_until("framed", request, 1m, got => got.bytes().contains("}"))
-  scenarios.close("framed")
-  reply.bytes().utf8_lossy()
+  finish_request("framed", request).bytes().utf8_lossy()
 }
 
 fn is_wrong_size(reply: Str) -> Bool {
@@ -105,9 +106,9 @@ test "an upload with no body leaves the one under way alone" {
   with_server(() => {
     ann = new_member("ann")
     id = ask(ann, size: 50, days: 1).text_at("id")
-    scenes.send_all_but_last_byte(ann, id, size: 50)
+    stall_upload("upload", ann, id, size: 50)
     expect is_wrong_size(send_framed(ann, id, framing: "", body: ""))
-    expect scenes.send_last_byte(id) == "HTTP/1.1 200 OK"
+    expect send_last_byte("upload") == "HTTP/1.1 200 OK"
   })
 }
 
@@ -204,7 +205,7 @@ test "however its body is framed, an upload either is stored or changes no file"
     _ = store(boss, size: 100, days: 1)
     move_clock(48h)
     id = ask(boss, size: 1, days: 1).text_at("id")
-    if has_begun { scenes.send_all_but_last_byte(boss, id, size: 1) }
+    if has_begun { stall_upload("upload", boss, id, size: 1) }
 
     before = scenarios.stored_rows("files")
     is_stored = send_framed(boss, id, framing, body).starts_with("HTTP/1.1 200")
@@ -325,8 +326,7 @@ test "whatever its headers and however it ends, a download counts just if it has
     for client in clients {
       // Each downloads twice, and hangs up on the second.
       if has_first_byte(client.get(path)) { count += 2 }
-      _ = scenarios.write("broken", raw_head(client, "GET {path}", size: 0), 0s)
-      wait(1s)
+      stall_download("broken", client, id, pause: 1s)
       scenarios.close("broken")
 
       wait(1s)  // A count may be saved after the reply.
@@ -341,10 +341,7 @@ test "a download counts while it's still being sent" {
     ann = new_member("ann")
     _ = resize(log_in("boss"), 1_000_000)
     id = store(ann, size: 1_000_000, days: 3)
-
-    // This client never reads the reply.
-    _ = scenarios.write("stalled", raw_head(ann, "GET /files/{id}/content", size: 0), 0s)
-    wait(1s)
+    stall_download("stalled", ann, id, pause: 1s)
     expect ann.get("/files/{id}").int_at("recent_downloads") == 1
   })
 }
@@ -357,8 +354,7 @@ test "a download with a precondition counts even if it's broken off and then res
     path = "/files/{id}/content"
     tag = ann.with_header("if-none-match", "*").get(path).header("etag")
 
-    _ = scenarios.write("broken", raw_head(ann.with_header("if-match", tag), "GET {path}", 0), 0s)
-    wait(1s)
+    stall_download("broken", ann.with_header("if-match", tag), id, pause: 1s)
     scenarios.close("broken")
     expect ann.with_header("if-range", tag).with_header("range", "bytes=9-").get(path).status()
       == 206
@@ -376,13 +372,7 @@ test "a file can be downloaded while the disk is full" {
   })
 }
 
-// A file of this size fills the capacity, and the disk has room for one and a half.
-const large_size = 4_000_000
-
-fn set_free_bytes(bytes: Int) {
-  scenarios.main_host().edit_disk(disk => { disk.free_bytes = bytes })
-}
-
+// A file of `large_size` fills the capacity, and the disk has room for one and a half.
 fn with_small_disk(scene: fn(TestClient, Text)) {
   with_server(() => {
     ann = new_member("ann")
@@ -390,29 +380,6 @@ fn with_small_disk(scene: fn(TestClient, Text)) {
     set_free_bytes(large_size * 3 / 2)
     scene(ann, ask(ann, large_size, days: 1).text_at("id"))
   })
-}
-
-// Returns the reply's status line. A chunked body doesn't declare its size.
-fn send_large(member: TestClient, id: Str, is_chunked: Bool, size: Size = large_size) -> Text {
-  var head = raw_head(member, "PUT /files/{id}/content", size), body = "n".repeat(size)
-  if is_chunked {
-    head = head.replace("content-length: {size}", "transfer-encoding: chunked")
-    body = "{size.hex(1)}\r\n{body}\r\n0\r\n\r\n"
-  }
-
-  // A scene's connection gives up on a write that's blocked for long, so a long wait needs this.
-  if head.contains("expect: 100-continue") {
-    answer = scenarios.write_bytes_until(id, head, 10m, got => got.bytes().contains("\r\n\r\n"))
-    if not answer.bytes().starts_with("HTTP/1.1 100") {
-      return answer.bytes().cut('\r').0.utf8_lossy()
-    }
-
-    head = ""
-  }
-
-  reply = scenarios.write_bytes_until(id, head + body, 10m, got => got.bytes().contains("}"))
-  scenarios.close(id)
-  reply.bytes().cut('\r').0.utf8_lossy()
 }
 
 // The ways in which bytes stop counting against the capacity before they've left the disk.
@@ -425,8 +392,7 @@ test "an offered upload fits on a disk that holds the capacity, whatever has jus
     if leftover is :lingering_file | :deleted_file {
       expect send(ann, first, "x".repeat(large_size)).status() == 200
     } else {
-      head = raw_head(ann, "PUT /files/{first}/content", large_size)
-      _ = scenarios.write("stalled", head + "x".repeat(large_size - 1), 1s)
+      stall_upload("stalled", ann, first, large_size)
     }
 
     match leftover {
@@ -443,8 +409,7 @@ test "an offered upload fits on a disk that holds the capacity, whatever has jus
 
 test "an upload also waits if what's left on the disk only crowds the store" {
   with_small_disk((ann, id) => {
-    head = raw_head(ann, "PUT /files/{id}/content", large_size)
-    _ = scenarios.write("stalled", head + "x".repeat(1_500_000), 1s)
+    stall_upload("stalled", ann, id, large_size, unsent: 2_500_000)
     expect send_large(ann, id, is_chunked: false) == "HTTP/1.1 200 OK"
   })
 }
@@ -452,8 +417,7 @@ test "an upload also waits if what's left on the disk only crowds the store" {
 // Stores a file, begins a download of it that's never read, and deletes it.
 fn leave_on_disk(member: TestClient, size: Int) {
   id = store(member, size, days: 1)
-  _ = scenarios.write("stalled", raw_head(member, "GET /files/{id}/content", size: 0), 0s)
-  wait(10ms)
+  stall_download("stalled", member, id, pause: 10ms)
   expect member.delete("/files/{id}").status() == 204
 }
 
