@@ -1,36 +1,17 @@
 #!/bin/sh
 # Runs README.md's commands for saving a download, as they're written there, on the built server.
 set -e
+. "$(dirname "$0")/helpers.sh"
 
 readme=$(dirname "$0")/../README.md
 sed -n '/# These save it, or resume/,/^$/p' "$readme" > commands
 grep -q curl commands
 commands=$PWD/commands
 
-export ADMIN_NAME=boss ADMIN_PASSWORD='a long password'
-"$PROGRAM" 2> log &
-server=$!
-trap 'kill "$server"; wait "$server"' EXIT
-curl -fs -o /dev/null --retry 30 --retry-delay 1 --retry-all-errors "$URL/healthz"
-
-field() { sed -n "s/.*\"$1\":\"\([^\"]*\)\".*/\1/p"; }
-
-expect() {
-  [ "$2" = "$3" ] || { echo "$1: expected $3, and got $2" >&2; exit 1; }
-}
-
-token=$(curl -sS "$URL/login" --json '{"name":"boss","password":"a long password"}' | field token)
-export api="$URL" ann="Authorization: Bearer $token"
-curl -fsS -H "$ann" "$api/capacity" -o /dev/null -X PUT --json "{\"bytes\":$((300 << 20))}"
-
-# Uploads a file as sales.csv, and prints its id.
-store() {
-  wanted="{\"name\":\"sales.csv\",\"size\":$(wc -c < "$1"),\"days\":1}"
-  id=$(curl -fsS -H "$ann" "$api/files" --json "$wanted" | field id)
-  curl -fsS -H "$ann" "$api/files/$id/content" -T "$1" | field id
-}
-
-downloads() { curl -fsS -H "$ann" "$api/files/$1" | sed 's/.*"recent_downloads":\([0-9]*\).*/\1/'; }
+start
+ann=$(log_in boss)
+export api="$URL" ann
+resize "$ann" $((300 << 20))
 
 # save FOLDER ID
 save() { (mkdir -p "$1" && cd "$1" && id=$2 sh "$commands" 2> /dev/null); }
@@ -48,7 +29,7 @@ break_off() { (ulimit -c 0 && ulimit -f "$3" && must_fail save "$1" "$2"); }
 # Four exports of the same name are saved in turn in one folder.
 for figures in north,12345 south,9876500 north,7777777 east,1; do
   printf %s "$figures" > export
-  latest=$(store export)
+  latest=$(store "$ann" export)
   save four "$latest"
   expect "the saved export" "$(cat four/sales.csv)" "$figures"
 done
@@ -59,7 +40,7 @@ expect "the export that was saved twice" "$(cat four/sales.csv)" east,1
 # A download of A is broken off, and then B is saved in one folder, and A in another.
 head -c $((100 << 20)) /dev/urandom > A
 head -c $((100 << 20)) /dev/urandom > B
-a=$(store A) b=$(store B)
+a=$(store "$ann" A) b=$(store "$ann" B)
 
 break_off other "$a" 60000
 [ ! -e other/sales.csv ]
@@ -69,14 +50,14 @@ cmp other/sales.csv B
 break_off same "$a" 60000
 save same "$a"
 cmp same/sales.csv A
-expect "A's downloads" "$(downloads "$a")" 2
+expect "A's downloads" "$(downloads "$ann" "$a")" 2
 rm -r A B other same
 
 # Whatever has the name, and wherever earlier runs stopped, that stays as it was until a run
 # succeeds. Then it's exactly the export, which was counted once.
 mkdir no_mv && ln -s /bin/false no_mv/mv
 head -c 2000 /dev/urandom > decoy
-decoy=$(store decoy)
+decoy=$(store "$ann" decoy)
 state_of() { find "$1" -name sales.csv -printf '%y %i %s %T@'; }
 
 for there in nothing 0 1 1999 2000 2001 link; do
@@ -91,7 +72,7 @@ for there in nothing 0 1 1999 2000 2001 link; do
 
     before=$(state_of "$folder")
     head -c 2000 /dev/urandom > export
-    wanted=$(store export)
+    wanted=$(store "$ann" export)
     break_off "$folder" "$decoy" 2
     for stop in $stops; do
       if [ "$stop" = end ]; then
@@ -107,7 +88,7 @@ for there in nothing 0 1 1999 2000 2001 link; do
 
     save "$folder" "$wanted"
     cmp "$folder/sales.csv" export
-    expect "$folder: the downloads" "$(downloads "$wanted")" 1
+    expect "$folder: the downloads" "$(downloads "$ann" "$wanted")" 1
   done
 done
 
@@ -117,7 +98,7 @@ must_fail save taken "$wanted"
 
 # A second run doesn't spoil one that's still going.
 head -c $((40 << 20)) /dev/urandom > export
-wanted=$(store export)
+wanted=$(store "$ann" export)
 mkdir twice slowly
 echo 'limit-rate = 10M' > slowly/.curlrc
 (export CURL_HOME="$PWD/slowly" && save twice "$wanted") &
