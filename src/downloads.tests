@@ -152,7 +152,7 @@ fn recent_downloads(owner: TestClient, id: Str) -> Int {
 // No two stretches of it are alike.
 fn hundred_bytes() -> Text { List.filled_by(50, i => i.zero_pad(2)).join("") }
 
-// A scene loses what a broken connection had buffered, so this resumes from an arbitrary byte.
+// A scene loses what a broken connection had buffered, so slow/paused_download.sh joins the parts.
 test "a download that isn't read for 90 s is broken off, and resumes without counting again" {
   with_server(() => {
     (ann, bob) = (new_member("ann"), new_member("bob"))
