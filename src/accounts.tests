@@ -177,3 +177,14 @@ test "a new password or a removal ends all of a member's sessions" {
     expect not sessions.any(is_signed_in)
   })
 }
+
+test "a removed member's file keeps its guarantee" {
+  with_server(() => {
+    id = scenes.store(new_member("ann"), size: 5, days: 3)
+    expect scenes.log_in("boss").delete("/members/ann").status() == 204
+    scenarios.move_clock(72h)
+    namesake = new_member("ann")
+    expect namesake.delete("/files/{id}").status() == 404
+    expect namesake.get("/files/{id}/content").status() == 200
+  })
+}

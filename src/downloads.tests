@@ -1,13 +1,51 @@
-// What becomes of a download when its file goes, and when it's resumed.
-import tasks
-import server/scenarios { move_clock, TestClient, wait }
+// Who can download a file, what becomes of a download when its file goes, and which ones count.
+import server/scenarios { Reply, anonymous, move_clock, TestClient, wait }
 import ./connections { large_size, stall_download }
 import ./scenes {
-  ask, extend, free_bytes, has_first_byte, log_in, new_member, resize, resuming, send,
-  set_free_bytes, store, with_server,
+  ask, extend, free_bytes, log_in, new_member, resize, resuming, send, set_free_bytes, store,
+  with_server,
 }
 
 with scenarios
+
+test "any member who has its id can download a file, until its owner deletes it" {
+  with_server(() => {
+    (ann, bob) = (new_member("ann"), new_member("bob"))
+    id = ask(ann, size: 11, days: 3).text_at("id")
+    expect bob.get("/files/{id}/content").status() == 404
+    expect send(ann, id, "north,12345").text_at("status") == "guaranteed"
+
+    scenarios.power_loss()
+    scenarios.start([])
+    got = bob.get("/files/{id}/content")
+    expect got.body == "north,12345" and got.header("content-disposition").contains("ann.csv")
+    expect anonymous().get("/files/{id}/content").status() == 401
+    expect scenarios.count_files_containing("north,12345") == 1
+
+    expect ann.delete("/files/{id}").status() == 204
+    expect bob.get("/files/{id}/content").status() == 404
+    expect scenarios.becomes_true(10s, () => scenarios.count_files_containing("north,12345") == 0)
+  })
+}
+
+test "a file can be downloaded while the disk is full" {
+  with_server(() => {
+    ann = new_member("ann")
+    id = store(ann, size: 5, days: 3)
+    scenarios.set_disk_fault(:full)
+    expect ann.get("/files/{id}/content").body == "xxxxx"
+  })
+}
+
+test "no name keeps a file from being downloaded" {
+  with_server(() => {
+    ann = new_member("ann")
+    for name in ["a\r\nset-cookie: x", `"; q=`, "../../etc", " ", "売".repeat(85)] {
+      id = store(ann, size: 1, days: 1, name: name)
+      expect ann.get("/files/{id}/content").body == "x"
+    }
+  })
+}
 
 type Ending = whole | broken_off
 
@@ -147,6 +185,134 @@ test "a download goes on while its file is extended" {
 
 fn recent_downloads(owner: TestClient, id: Str) -> Int {
   owner.get("/files/{id}").int_at("recent_downloads")
+}
+
+// Whether a download that got this reply should count.
+fn has_first_byte(reply: Reply) -> Bool {
+  reply.status() == 200
+    or reply.status() == 206 and reply.header("content-range").starts_with("bytes 0-")
+}
+
+test "each download counts once, even if it's resumed or they come together" {
+  with_server(() => {
+    (ann, bob) = (new_member("ann"), new_member("bob"))
+    id = store(ann, size: 5, days: 3)
+    path = "/files/{id}/content"
+    replies = simulate(only: [], () => tasks.map_index(3, _ => bob.get(path)))
+
+    resuming =
+      bob.with_header("if-range", replies[0].header("etag")).with_header("range", "bytes=3-")
+    expect resuming.get(path).body == "xx"
+    expect bob.call("HEAD", path, "").status() == 405  // A route that writes takes no HEAD.
+    expect recent_downloads(ann, id) == 3
+  })
+}
+
+test "a download counts only if the file is sent, and it isn't being resumed" {
+  with_server(() => {
+    ann = new_member("ann")
+    id = store(ann, size: 5, days: 3)
+    path = "/files/{id}/content"
+    tag = ann.get(path).header("etag")
+    (long_ago, far_off) = ("Mon, 01 Jan 2001 00:00:00 GMT", "Fri, 01 Jan 2100 00:00:00 GMT")
+
+    // Each case has the request's headers, the reply's status, and what it adds to the count.
+    cases: List<(List<(Text, Text)>, Int, Int)> = [
+      ([], 200, 1),
+      ([("if-none-match", tag)], 304, 0),
+      ([("if-none-match", "W/{tag}")], 304, 0),
+      ([("if-none-match", "*")], 304, 0),
+      ([("if-none-match", `"other"`)], 200, 1),
+      ([("if-match", tag)], 200, 1),
+      ([("if-match", "*")], 200, 1),
+      ([("if-match", `"other"`)], 412, 0),
+      ([("if-match", tag), ("if-none-match", tag)], 304, 0),
+      ([("if-modified-since", far_off)], 200, 1),
+      ([("if-unmodified-since", long_ago)], 200, 1),
+      ([("range", "bytes=3-")], 200, 1),
+      ([("range", "bytes=9-")], 200, 1),
+      ([("range", "bytes=3-"), ("if-range", tag)], 206, 0),
+      ([("range", "bytes=9-"), ("if-range", tag)], 416, 0),
+      ([("range", "bytes=0-"), ("if-match", tag)], 206, 1),
+      ([("range", "bytes=3-"), ("if-match", tag)], 206, 0),
+      ([("range", "bytes=3-"), ("if-match", "*")], 200, 1),
+      ([("range", "bytes=3-"), ("if-range", `"other"`)], 200, 1),
+    ]
+
+    var count = 1
+    for (headers, status, added) in cases {
+      var client = copy ann
+      for (name, value) in headers { client = client.with_header(name, value) }
+      got = client.get(path).status()
+      count += added
+      wait(1s)  // A count may be saved after the reply.
+      shown = recent_downloads(ann, id)
+      expect (headers, got, shown) == (headers, status, count)
+    }
+  })
+}
+
+test "whatever its headers and however it ends, a download counts just if it has the first byte" {
+  set_time_limit(120s)
+  with_server(() => {
+    ann = new_member("ann")
+    _ = resize(log_in("boss"), 1_000_001)
+    (id, neighbor) = (store(ann, size: 1_000_000, days: 3), store(ann, size: 1, days: 3))
+    path = "/files/{id}/content"
+    tags: List<Text> = [
+      ann.get(path).header("etag"),
+      ann.get("/files/{neighbor}/content").header("etag"),
+      `"other"`,
+    ]
+
+    var clients: List<TestClient> = [
+      ann,
+      ann.with_header("range", "bytes=9-"),
+      ann.with_header("range", "bytes=0-"),
+    ]
+    for name in ["if-match", "if-none-match", "if-range"] {
+      clients += clients.flat_map(client => tags.map(tag => client.with_header(name, tag)))
+    }
+
+    var count = 1
+    for client in clients {
+      // Each downloads twice, and hangs up on the second.
+      if has_first_byte(client.get(path)) { count += 2 }
+      stall_download("broken", client, id, pause: 1s)
+      scenarios.close("broken")
+
+      wait(1s)  // A count may be saved after the reply.
+      shown = recent_downloads(ann, id)
+      expect (client.headers, shown) == (client.headers, count)
+    }
+  })
+}
+
+test "a download counts while it's still being sent" {
+  with_server(() => {
+    ann = new_member("ann")
+    _ = resize(log_in("boss"), 1_000_000)
+    id = store(ann, size: 1_000_000, days: 3)
+    stall_download("stalled", ann, id, pause: 1s)
+    expect recent_downloads(ann, id) == 1
+  })
+}
+
+test "a download with a precondition counts even if it's broken off and then resumed" {
+  with_server(() => {
+    ann = new_member("ann")
+    _ = resize(log_in("boss"), 1_000_000)
+    id = store(ann, size: 1_000_000, days: 3)
+    path = "/files/{id}/content"
+    tag = ann.with_header("if-none-match", "*").get(path).header("etag")
+
+    stall_download("broken", ann.with_header("if-match", tag), id, pause: 1s)
+    scenarios.close("broken")
+    expect ann.with_header("if-range", tag).with_header("range", "bytes=9-").get(path).status()
+      == 206
+    wait(1s)
+    expect recent_downloads(ann, id) == 1
+  })
 }
 
 // No two stretches of it are alike.

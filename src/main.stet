@@ -9,6 +9,7 @@ import server/http
 import server/members
 import server/saved_state
 import ./accounts
+import ./downloads
 import ./extensions
 import ./holders
 import ./lingering
@@ -16,7 +17,7 @@ import ./offers
 import ./owners
 import ./room
 import ./state { admin_role, database, State }
-import ./transfers
+import ./uploads
 
 // A file goes only when it's deleted, its offer lapses or its room is needed.
 claim never uses State.remove_file except [
@@ -26,7 +27,7 @@ claim never uses State.remove_file except [
 ]
 
 // Room is needed only for an upload or a lower capacity.
-claim never uses lingering.make_room except [transfers.try_to_begin, room.try_capacity]
+claim never uses lingering.make_room except [uploads.try_to_begin, room.try_capacity]
 
 const store_options = saved_state.Options {
   // A transfer ends with its session, and a script may log in for each file.
@@ -45,7 +46,8 @@ fn add_routes(edit router: http.Router<Text>) {
   holders.add_routes(edit router)
   offers.add_routes(edit router)
   extensions.add_routes(edit router)
-  transfers.add_routes(edit router)
+  uploads.add_routes(edit router)
+  downloads.add_routes(edit router)
   owners.add_routes(edit router)
   router.health("/healthz", () => true)
 }

@@ -101,12 +101,6 @@ pub fn resuming(member: TestClient, path: Str) -> TestClient {
   member.with_header("if-range", member.with_header("if-none-match", "*").get(path).header("etag"))
 }
 
-// Whether a download that got this reply should count.
-pub fn has_first_byte(reply: Reply) -> Bool {
-  reply.status() == 200
-    or reply.status() == 206 and reply.header("content-range").starts_with("bytes 0-")
-}
-
 pub fn free_bytes() -> Int { scenarios.main_host().edit_disk(disk => disk.free_bytes) }
 
 pub fn set_free_bytes(bytes: Int) {

@@ -1,36 +1,14 @@
 import tasks
 import server/saved_state
-import server/scenarios { anonymous, move_clock, TestClient, wait }
+import server/scenarios { move_clock, TestClient, wait }
 import ./connections {
   finish_request, large_size, raw_head, send_large, send_last_byte, stall_download, stall_upload,
 }
 import ./queue { Place }
 import ./samples { noon_on, offered, stored }
-import ./scenes {
-  ask, has_first_byte, log_in, new_member, resize, send, set_free_bytes, store, with_server,
-}
+import ./scenes { ask, log_in, new_member, resize, send, set_free_bytes, store, with_server }
 
 with scenarios
-
-test "any member who has its id can download a file, until its owner deletes it" {
-  with_server(() => {
-    (ann, bob) = (new_member("ann"), new_member("bob"))
-    id = ask(ann, size: 11, days: 3).text_at("id")
-    expect bob.get("/files/{id}/content").status() == 404
-    expect send(ann, id, "north,12345").text_at("status") == "guaranteed"
-
-    scenarios.power_loss()
-    scenarios.start([])
-    got = bob.get("/files/{id}/content")
-    expect got.body == "north,12345" and got.header("content-disposition").contains("ann.csv")
-    expect anonymous().get("/files/{id}/content").status() == 401
-    expect scenarios.count_files_containing("north,12345") == 1
-
-    expect ann.delete("/files/{id}").status() == 204
-    expect bob.get("/files/{id}/content").status() == 404
-    expect scenarios.becomes_true(10s, () => scenarios.count_files_containing("north,12345") == 0)
-  })
-}
 
 test "an offer takes one upload, from its owner and of its size" {
   with_server(() => {
@@ -230,148 +208,6 @@ test "an upload that has begun has a day to finish" {
   })
 }
 
-test "a removed member's file keeps its guarantee" {
-  with_server(() => {
-    id = store(new_member("ann"), size: 5, days: 3)
-    expect log_in("boss").delete("/members/ann").status() == 204
-    move_clock(72h)
-    namesake = new_member("ann")
-    expect namesake.delete("/files/{id}").status() == 404
-    expect namesake.get("/files/{id}/content").status() == 200
-  })
-}
-
-test "each download counts once, even if it's resumed or they come together" {
-  with_server(() => {
-    (ann, bob) = (new_member("ann"), new_member("bob"))
-    id = store(ann, size: 5, days: 3)
-    path = "/files/{id}/content"
-    replies = simulate(only: [], () => tasks.map_index(3, _ => bob.get(path)))
-
-    resuming =
-      bob.with_header("if-range", replies[0].header("etag")).with_header("range", "bytes=3-")
-    expect resuming.get(path).body == "xx"
-    expect bob.call("HEAD", path, "").status() == 405  // A route that writes takes no HEAD.
-    expect ann.get("/files/{id}").int_at("recent_downloads") == 3
-  })
-}
-
-test "a download counts only if the file is sent, and it isn't being resumed" {
-  with_server(() => {
-    ann = new_member("ann")
-    id = store(ann, size: 5, days: 3)
-    path = "/files/{id}/content"
-    tag = ann.get(path).header("etag")
-    (long_ago, far_off) = ("Mon, 01 Jan 2001 00:00:00 GMT", "Fri, 01 Jan 2100 00:00:00 GMT")
-
-    // Each case has the request's headers, the reply's status, and what it adds to the count.
-    cases: List<(List<(Text, Text)>, Int, Int)> = [
-      ([], 200, 1),
-      ([("if-none-match", tag)], 304, 0),
-      ([("if-none-match", "W/{tag}")], 304, 0),
-      ([("if-none-match", "*")], 304, 0),
-      ([("if-none-match", `"other"`)], 200, 1),
-      ([("if-match", tag)], 200, 1),
-      ([("if-match", "*")], 200, 1),
-      ([("if-match", `"other"`)], 412, 0),
-      ([("if-match", tag), ("if-none-match", tag)], 304, 0),
-      ([("if-modified-since", far_off)], 200, 1),
-      ([("if-unmodified-since", long_ago)], 200, 1),
-      ([("range", "bytes=3-")], 200, 1),
-      ([("range", "bytes=9-")], 200, 1),
-      ([("range", "bytes=3-"), ("if-range", tag)], 206, 0),
-      ([("range", "bytes=9-"), ("if-range", tag)], 416, 0),
-      ([("range", "bytes=0-"), ("if-match", tag)], 206, 1),
-      ([("range", "bytes=3-"), ("if-match", tag)], 206, 0),
-      ([("range", "bytes=3-"), ("if-match", "*")], 200, 1),
-      ([("range", "bytes=3-"), ("if-range", `"other"`)], 200, 1),
-    ]
-
-    var count = 1
-    for (headers, status, added) in cases {
-      var client = copy ann
-      for (name, value) in headers { client = client.with_header(name, value) }
-      got = client.get(path).status()
-      count += added
-      wait(1s)  // A count may be saved after the reply.
-      shown = ann.get("/files/{id}").int_at("recent_downloads")
-      expect (headers, got, shown) == (headers, status, count)
-    }
-  })
-}
-
-test "whatever its headers and however it ends, a download counts just if it has the first byte" {
-  set_time_limit(120s)
-  with_server(() => {
-    ann = new_member("ann")
-    _ = resize(log_in("boss"), 1_000_001)
-    (id, neighbor) = (store(ann, size: 1_000_000, days: 3), store(ann, size: 1, days: 3))
-    path = "/files/{id}/content"
-    tags: List<Text> = [
-      ann.get(path).header("etag"),
-      ann.get("/files/{neighbor}/content").header("etag"),
-      `"other"`,
-    ]
-
-    var clients: List<TestClient> = [
-      ann,
-      ann.with_header("range", "bytes=9-"),
-      ann.with_header("range", "bytes=0-"),
-    ]
-    for name in ["if-match", "if-none-match", "if-range"] {
-      clients += clients.flat_map(client => tags.map(tag => client.with_header(name, tag)))
-    }
-
-    var count = 1
-    for client in clients {
-      // Each downloads twice, and hangs up on the second.
-      if has_first_byte(client.get(path)) { count += 2 }
-      stall_download("broken", client, id, pause: 1s)
-      scenarios.close("broken")
-
-      wait(1s)  // A count may be saved after the reply.
-      shown = ann.get("/files/{id}").int_at("recent_downloads")
-      expect (client.headers, shown) == (client.headers, count)
-    }
-  })
-}
-
-test "a download counts while it's still being sent" {
-  with_server(() => {
-    ann = new_member("ann")
-    _ = resize(log_in("boss"), 1_000_000)
-    id = store(ann, size: 1_000_000, days: 3)
-    stall_download("stalled", ann, id, pause: 1s)
-    expect ann.get("/files/{id}").int_at("recent_downloads") == 1
-  })
-}
-
-test "a download with a precondition counts even if it's broken off and then resumed" {
-  with_server(() => {
-    ann = new_member("ann")
-    _ = resize(log_in("boss"), 1_000_000)
-    id = store(ann, size: 1_000_000, days: 3)
-    path = "/files/{id}/content"
-    tag = ann.with_header("if-none-match", "*").get(path).header("etag")
-
-    stall_download("broken", ann.with_header("if-match", tag), id, pause: 1s)
-    scenarios.close("broken")
-    expect ann.with_header("if-range", tag).with_header("range", "bytes=9-").get(path).status()
-      == 206
-    wait(1s)
-    expect ann.get("/files/{id}").int_at("recent_downloads") == 1
-  })
-}
-
-test "a file can be downloaded while the disk is full" {
-  with_server(() => {
-    ann = new_member("ann")
-    id = store(ann, size: 5, days: 3)
-    scenarios.set_disk_fault(:full)
-    expect ann.get("/files/{id}/content").body == "xxxxx"
-  })
-}
-
 // A file of `large_size` fills the capacity, and the disk has room for one and a half.
 fn with_small_disk(scene: fn(TestClient, Text)) {
   with_server(() => {
@@ -493,16 +329,6 @@ test "a slow upload outlasts the usual time limit on a request" {
     ann = new_member("ann")
     id = ask(ann, size: 90, days: 1).text_at("id")
     expect send(ann.with_timeout(10m).with_slow_body(3m), id, "x".repeat(90)).status() == 200
-  })
-}
-
-test "no name keeps a file from being downloaded" {
-  with_server(() => {
-    ann = new_member("ann")
-    for name in ["a\r\nset-cookie: x", `"; q=`, "../../etc", " ", "売".repeat(85)] {
-      id = store(ann, size: 1, days: 1, name: name)
-      expect ann.get("/files/{id}/content").body == "x"
-    }
   })
 }
 
