@@ -5,6 +5,12 @@ import tasks
 import unix { FileInfo }
 import ./state { database }
 
+// A disk that gains no room for this long really is full.
+const time_to_free_room = 30s
+
+// By this time, downloads and abandoned attempts have let go of their bytes.
+const time_to_start_freeing = 7s
+
 fn free_bytes() -> Int {
   if FileInfo.disk_space("{database.upload_folder().path}/blobs") is :ok(space)
       and space.total > 0 {
@@ -15,7 +21,7 @@ fn free_bytes() -> Int {
 }
 
 // No less than an upload has to leave free, which is twice the store's size and 1 MiB.
-pub fn bytes_kept_for_store() -> Int {
+fn bytes_kept_for_store() -> Int {
   entries = io.list(database.upload_folder().path) catch _ { return 0 }
 
   // That file only holds spare room.
@@ -30,7 +36,7 @@ pub fn Wait.new() -> Wait {
 }
 
 // Returns false if no room has been gained for as long as `patience`, or the request was canceled.
-pub fn Wait.pause(edit self, patience: Duration) -> Bool {
+fn Wait.pause(edit self, patience: Duration) -> Bool {
   free = free_bytes()
   if free > @most_free {
     self = Wait { most_free: free, last_gain: Clock.monotonic() }
@@ -39,6 +45,22 @@ pub fn Wait.pause(edit self, patience: Duration) -> Bool {
   Clock.monotonic() < @last_gain + patience and tasks.sleep(200ms) is :woke
 }
 
-pub fn Wait.for_room(edit self, bytes: Int, patience: Duration) {
+fn Wait.for_room(edit self, bytes: Int, patience: Duration) {
   while free_bytes() < bytes and @pause(patience) {}
 }
+
+// A body can't be read twice, so it mustn't run out of room partway. `attachments.receive` would
+// start on a chunked one whatever its size, and doesn't allow for other uploads.
+pub fn Wait.for_upload(edit self, size: Int, is_chunked: Bool) {
+  margin = if is_chunked { bytes_kept_for_store() } else { 0 }
+  @for_room(size + margin, time_to_free_room)
+
+  // Some of their bytes may be written already, so this much room may never come.
+  all_uploads = database.state().bytes_uploading()
+  if all_uploads > size {
+    @for_room(all_uploads + bytes_kept_for_store(), time_to_start_freeing)
+  }
+}
+
+// Pauses after the disk has refused an upload, and returns whether to try it again.
+pub fn Wait.for_more_room(edit self) -> Bool { @pause(time_to_free_room) }

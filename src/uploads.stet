@@ -172,12 +172,6 @@ fn try_to_begin(edit state: State, tx: Tx, id: Str, max_removals: Size) -> File?
   file
 }
 
-// A disk that gains no room for this long really is full.
-const time_to_free_room = 30s
-
-// By this time, downloads and abandoned attempts have let go of their bytes.
-const time_to_start_freeing = 7s
-
 // Waits for removed bytes to leave the disk before it lets them refuse the upload.
 fn receive_once_freed(
   caller: SignedIn<Text>,
@@ -188,24 +182,14 @@ fn receive_once_freed(
   begun: File,
 ) {
   var wait = disk.Wait()
-
-  // A body can't be read twice, so it mustn't run out of room partway. `receive` would start on a
-  // chunked one whatever its size, and doesn't allow for other uploads.
   if not begun.is_stored() {
-    margin = if body.content_length is none { disk.bytes_kept_for_store() } else { 0 }
-    wait.for_room(begun.size + margin, time_to_free_room)
-
-    // Some of their bytes may be written already, so this much room may never come.
-    all_uploads = database.state().bytes_uploading()
-    if all_uploads > begun.size {
-      wait.for_room(all_uploads + disk.bytes_kept_for_store(), time_to_start_freeing)
-    }
+    wait.for_upload(begun.size, is_chunked: body.content_length is none)
   }
 
   loop {
     return receive(caller, edit out, request, id, begun) catch e {
       if is_body_unread(out)
-          and (is_behind_with_freeing(e) or e.status == 507 and wait.pause(time_to_free_room)) {
+          and (is_behind_with_freeing(e) or e.status == 507 and wait.for_more_room()) {
         continue
       }
 
