@@ -8,6 +8,7 @@ import server/http { ConditionalResult, Request, SignedIn }
 import server/verbs { Verbs }
 import ./access
 import ./state { database }
+import ./workarounds
 
 pub fn add_routes(edit router: http.Router<Text>) {
   router.write_stream("GET /files/:id/content", download)
@@ -30,7 +31,7 @@ fn send_and_count(caller: SignedIn<Text>, edit out: http.Stream, id: Str, reques
 
   // A long download should protect its file from the start, so it's counted now unless its headers
   // leave a doubt. The reply's status has the last word, since the file may be unreadable.
-  answers = possible_answers(request, contents.blob.size)
+  answers = workarounds.possible_answers(request, contents.blob.size)
   count: CountAttempt = if answers.all(counts_as_download) {
     count_download(caller, id)
   } else {
@@ -50,26 +51,6 @@ fn send_and_count(caller: SignedIn<Text>, edit out: http.Stream, id: Str, reques
   }
 
   settle_count(caller, id, count, answers, out.status())
-}
-
-// The library doesn't tell a file's ETag, but each is this long without its quotes.
-const tag_size = 24
-
-// The answer if the file's ETag is none of those that the request names, and if it's each of them.
-fn possible_answers(request: Request, size: Int) -> List<ConditionalResult> {
-  // `attachments.send` serves a range only if the ETag is named. With no size, a range is ignored.
-  var versions: List<http.Version> = [http.Version {}]
-  for value in [
-    request.header("if-match"),
-    request.header("if-none-match"),
-    request.header("if-range"),
-  ] {
-    for tag in (value else "").split('"') {
-      if tag.size == tag_size { versions.push(http.Version { tag, size }) }
-    }
-  }
-
-  versions.map(version => request.check_preconditions(version))
 }
 
 // Only an answer with the first byte does, so that resuming a download adds nothing.

@@ -1,7 +1,6 @@
 // Taking up an offer. An upload begins by making its room, and then its bytes are received.
 import error
 import system
-import tasks
 import time
 import server/attachments
 import server/http { Request, SignedIn }
@@ -15,6 +14,7 @@ import ./lingering
 import ./state { database, State }
 import ./units { max_byte_count }
 import ./views { FileView }
+import ./workarounds
 
 pub fn add_routes(edit router: http.Router<Text>) {
   // Making room takes time and memory for each lingering file, and any number may linger. Other
@@ -48,8 +48,8 @@ fn upload(
   // would refuse for its headers has to be refused first.
   file = access.own_file(database.state(), caller.id, id, Clock.now())
   check_size(file, if request.has_body() { body.content_length } else { 0 })
-  if answer_if_repeat(caller, edit out, request, file.size) { return }
-  check_body_is_whole_file(request)
+  if workarounds.answer_if_repeat(caller, edit out, request, file.size) { return }
+  workarounds.check_body_is_whole_file(request)
 
   begun = begin_upload(caller, id)
 
@@ -59,48 +59,8 @@ fn upload(
     () => database.state().files.get(id)?.upload_attempts == begun.upload_attempts,
     stream => receive_once_freed(caller, edit stream, request, body, id, begun),
   ) catch e {
-    fail if e.log_tag() == "lapsed" { abandoned() } else { e }
+    fail if workarounds.is_aborted_by_test(e) { abandoned() } else { e }
   }
-}
-
-// Sends the first reply again if this request repeats one, and fails if its idempotency key is
-// malformed or was used for another. `attachments.receive` looks at the key before it asks for the
-// file's owner, so this stops it there.
-fn answer_if_repeat(
-  caller: SignedIn<Text>,
-  edit out: http.Stream,
-  request: Request,
-  size: Int,
-) -> Bool {
-  attachments.receive(
-    request,
-    rules.caller(caller),
-    database.upload_folder(),
-    size,
-    edit out,
-    database,
-    (_, _) => fail error.conflict(code: "not_a_repeat"),
-    (_, _, _) => panic("an upload with no owner isn't stored"),
-  ) catch e {
-    if e.client_code() == "not_a_repeat" { return false }
-    fail e
-  }
-
-  true
-}
-
-// The library has no way to make these checks without going on to read the body.
-fn check_body_is_whole_file(request: Request) {
-  encodings = (request.header("content-encoding") else "").lower_ascii()
-  is_encoded = encodings.split(',').any(each => each.trim() is not "" | "identity")
-  if is_encoded or (request.media_type() else "").starts_with("multipart/form-data") {
-    fail error.new(415, "Send the unencoded file as the whole body.", code: "bad_type")
-  }
-
-  is_partial = request.header("content-range") is not none
-    or (request.header("upload-complete") else "?1") != "?1"
-    or (request.header("upload-incomplete") else "?0") != "?0"
-  if is_partial { fail error.bad_request("Partial uploads aren't supported.") }
 }
 
 fn begin_upload(
@@ -188,24 +148,12 @@ fn receive_once_freed(
 
   loop {
     return receive(caller, edit out, request, id, begun) catch e {
-      if is_body_unread(out)
-          and (is_behind_with_freeing(e) or e.status == 507 and wait.for_more_room()) {
-        continue
-      }
-
+      if not workarounds.is_body_unread(out) { fail e }
+      if workarounds.is_behind_with_freeing(e) { continue }
+      if e.status == 507 and wait.for_more_room() { continue }
       fail e
     }
   }
-}
-
-// `receive` waits 20 s for the owner's removed files to be freed, and then gives up.
-fn is_behind_with_freeing(e: error.Error) -> Bool {
-  "{e.reason}" == "this owner's old files are still being freed" and not tasks.is_canceled()
-}
-
-fn is_body_unread(out: http.Stream) -> Bool {
-  out.require_unread_body() catch _ { return false }
-  true
 }
 
 fn receive(caller: SignedIn<Text>, edit out: http.Stream, request: Request, id: Str, begun: File) {
