@@ -1,5 +1,5 @@
-// The stored data, and the rules that every change to it has to pass.
-part promises, proofs/promises
+// The stored data, and the ways to edit it.
+part promises, proofs/promises, rules
 
 import time { Date }
 import server/saved_state { Tx }
@@ -10,7 +10,6 @@ import ./tally { Tally }
 import ./units { ByteCount, end_of_time, Name }
 
 pub const admin_role = 1
-const max_files_per_member = 10_000  // Lingering files don't count.
 
 // Room that's set aside for a flood of uploads, on each day from the first to the last.
 pub data Reservation { name: Name, bytes: ByteCount, first_day: Date, last_day: Date }
@@ -62,23 +61,11 @@ pub fn State.bytes_uploading(self) -> Size { @files.sum_by(it => it.uploading, "
 
 pub fn State.empty_bytes(self) -> Int { @capacity - @bytes_on_disk() }
 
-// A member's offers, uploads under way and guaranteed files.
-fn State.promised_file_count(self, owner: Text, today: Date) -> Size {
-  @files.all_by(it => it.owner_and_last_day).under(owner).from((owner, today.day_number())).count()
-}
-
 // A file may take up a reservation, but not leave one that could still be holding its room.
 pub fn State.may_draw_on(self, file: File, pool: Text, today: Date) -> Bool {
   if pool == file.pool { return true }
   @reservations.has(pool)
     and not (@reservations.get(file.pool) is some(own) and today <= own.last_day)
-}
-
-// Whether `file` is `was` with a later date, and perhaps a reservation, and is otherwise the same.
-fn State.is_extension(self, was: File, file: File, today: Date) -> Bool {
-  was.guaranteed_through < file.guaranteed_through
-    and @may_draw_on(was, file.pool, today)
-    and file == File { ..was, guaranteed_through: file.guaranteed_through, pool: file.pool }
 }
 
 pub fn State.add_file(edit self, id: Text, take file: File) {
@@ -156,78 +143,4 @@ pub fn State.take_back_download(edit self, id: Str, day: Date) {
 
 pub fn State.recent_downloads(self, id: Str, today: Date) -> Size {
   @downloads.get(id)?.recent(today) else 0
-}
-
-pub State is saved_state.Stored {
-  keeps_members = true
-  keeps_files = true
-
-  fn rules(before: State, after: State, edit tx: Tx) {
-    // A new field won't compile until it's listed here.
-    State { capacity, files, downloads: _, reservations } = after
-    today = time.date(tx.now)
-
-    guarantees_stand = files.all_changes(before.files, (_, old_file, new_file) => {
-      was = old_file else return true
-      if not was.is_stored() or was.guaranteed_through < today { return true }
-      file = new_file else return was.owner == tx.user_id
-      file == was or was.owner == tx.user_id and after.is_extension(was, file, today)
-    })
-
-    kept_guarantees =
-      tx.keeps_rule("only its owner ends or extends a file's guarantee", guarantees_stand)
-    proved require kept_guarantees
-
-    is_room_unchanged = capacity == before.capacity
-      and reservations.all_changes(before.reservations, (_, _, _) => false)
-    kept_room = tx.keeps_rule(
-      "only an administrator manages room",
-      is_room_unchanged or tx.role >= admin_role,
-    )
-    proved require kept_room
-
-    // This is proved of every route and job, and the guard below also tests it at each change.
-    if not tx.skips_proof {
-      proved require if before.has_true_totals() { after.overfills_no_day(before, today) }
-    }
-
-    // A change answers only for the days that it could overfill. A clock that's set back revives
-    // guarantees, and that mustn't block every other change.
-    capacity_suffices = capacity >= before.capacity or after.fits(today, end_of_time)
-    reservations_fit = reservations.all_changes(before.reservations, (_, _, new) => {
-      reservation = new else return true
-      after.fits(max(today, reservation.first_day), reservation.last_day)
-    })
-
-    guarantees_fit = files.all_changes(before.files, (_, old_file, new_file) => {
-      file = new_file else return true
-      if old_file is some(was)
-          and was.size == file.size
-          and after.may_draw_on(was, file.pool, today) {
-        after.fits(was.first_day_to_gain(today) else return true, file.guaranteed_through)
-      } else {
-        after.fits(today, file.guaranteed_through)
-      }
-    })
-
-    tx.guard_rule(
-      "guarantees and reservations fit on every day",
-      capacity_suffices and reservations_fit and guarantees_fit,
-    )
-
-    tx.guard_rule("the files fit on the disk", after.bytes_on_disk() <= capacity)
-
-    // A file begins to count when it's offered, and when it stops lingering.
-    within_quota = files.all_new_values(
-      before.files,
-      file => (file.owner, file.lingers(today)),
-      ((owner, _)) => after.promised_file_count(owner, today) <= max_files_per_member,
-    )
-
-    tx.guard_rule(
-      "a member's files are within quota",
-      within_quota,
-      message: "You have too many files.",
-    )
-  }
 }
