@@ -102,22 +102,9 @@ pub spec fn went_as_shown(
   }
 }
 
-// Other writers wait for a change, so it usually removes no more files than this.
-pub const max_removals_per_change = 1_000
-
-// Each batch of removals may have to rank every downloaded file again, because a new download can
-// change their order. Removing a fixed share of them keeps the whole job's time in proportion to
-// the queue. The cap keeps a batch well within what one change may write.
-pub fn batch_worth_ranking_for(state: State) -> Size { min(state.downloads.size() / 32, 50_000) }
-
 // Removes lingering files until `incoming` more bytes fit. Returns false if it stopped at
 // `max_removals`, and so has to be called again in another change.
-pub fn make_room(
-  edit state: State,
-  today: Date,
-  incoming: Size,
-  max_removals: Size = max_removals_per_change,
-) -> Bool {
+pub fn make_room(edit state: State, today: Date, incoming: Size, max_removals: Size) -> Bool {
   claim only_lingerers_went(old state, state, today)
 
   // Just those files go whose room is needed, by the queue that their owners are shown.

@@ -6,6 +6,7 @@ import system
 import time { Date }
 import server/http { Created, Reply, Request, Response, SignedIn, Staff }
 import server/verbs { Verbs }
+import ./batches
 import ./lingering
 import ./refusals
 import ./state { database, Reservation, State }
@@ -52,13 +53,7 @@ fn try_capacity(edit state: State, today: Date, bytes: ByteCount) -> Date? {
   claim if lingering.removal_queue(State { ..old state, capacity: bytes }, today) returns shown {
     every id: Text {
       identical(state.files.row(id), (old state).files.row(id))
-        or lingering.went_as_shown(
-          old state,
-          state,
-          id,
-          shown.first_items(lingering.max_removals_per_change),
-          0,
-        )
+        or lingering.went_as_shown(old state, state, id, shown.first_items(batches.for_capacity), 0)
     }
   }
 
@@ -66,13 +61,7 @@ fn try_capacity(edit state: State, today: Date, bytes: ByteCount) -> Date? {
   claim if succeeds and result is none {
     if lingering.removal_queue(State { ..old state, capacity: bytes }, today) returns shown {
       every id: Text {
-        lingering.went_as_shown(
-          old state,
-          state,
-          id,
-          shown.first_items(lingering.max_removals_per_change),
-          0,
-        )
+        lingering.went_as_shown(old state, state, id, shown.first_items(batches.for_capacity), 0)
       }
     }
   }
@@ -84,7 +73,7 @@ fn try_capacity(edit state: State, today: Date, bytes: ByteCount) -> Date? {
   }
 
   state.capacity = bytes
-  if not lingering.make_room(edit state, today, incoming: 0) {
+  if not lingering.make_room(edit state, today, incoming: 0, max_removals: batches.for_capacity) {
     fail error.conflict("Too many files would go at once. Lower it in steps.", code: "too_steep")
   }
 

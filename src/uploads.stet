@@ -8,6 +8,7 @@ import server/rules
 import server/saved_state { Tx }
 import server/verbs { Verbs }
 import ./access
+import ./batches
 import ./disk
 import ./file { File, Stage }
 import ./lingering
@@ -66,13 +67,13 @@ fn upload(
 fn begin_upload(
   caller: any saved_state.Author,
   id: Str,
-  usual_batch: Size = lingering.max_removals_per_change,
+  first_batch: Size = batches.first_for_upload,
 ) -> File {
-  var batch = usual_batch
+  var batch = first_batch
   loop {
     begun = database.change(caller, (state, tx) => try_to_begin(edit state, tx, id, batch))
     if begun is some(file) { return file }
-    batch = max(usual_batch, lingering.batch_worth_ranking_for(database.state()))
+    batch = batches.later_for_upload(first_batch, database.state().downloads.size())
   }
 }
 

@@ -290,15 +290,15 @@ test "in every order, overlapping uploads take just the room that they need, and
 
 test "an upload that begins by its deadline goes ahead, however long making its room takes" {
   (wait_to_begin, time_per_change) = (each(0s, 30m, 1h - 1ms), each(1ms, 1m, 59m))
-  batches = each(1, 2, 20)
-  var state = State { capacity: batches }
-  for i in 0..batches { state.files.put("old {i}", stored(1, last_day: 9)) }
+  batch_count = each(1, 2, 20)
+  var state = State { capacity: batch_count }
+  for i in 0..batch_count { state.files.put("old {i}", stored(1, last_day: 9)) }
 
-  state.files.put("a", offered(batches, last_day: 11))
-  for batch in 1..=batches {
+  state.files.put("a", offered(batch_count, last_day: 11))
+  for batch in 1..=batch_count {
     tx = saved_state.fake_tx("ann", noon + wait_to_begin + time_per_change * (batch - 1))
     begun = try_to_begin(edit state, tx, "a", max_removals: 1)
-    expect (begun is not none) == (batch == batches)
+    expect (begun is not none) == (batch == batch_count)
   }
 }
 
@@ -367,7 +367,7 @@ test "however a queue was downloaded, making room takes a fixed time a file, in 
       shown = queue_now()
 
       limits = tasks.Limits { cpu: :total(250us * count) }
-      begun = tasks.isolated(limits, () => begin_upload(nobody, "wanted", usual_batch: 2))
+      begun = tasks.isolated(limits, () => begin_upload(nobody, "wanted", first_batch: 2))
       spared = shown.filter(place => place.headroom >= begun.size)
       expect queue_now().map(place => copy place.id) == spared.map(place => copy place.id)
     })
