@@ -88,7 +88,7 @@ spec fn only_lingerers_went(before: State, after: State, today: Date) -> Bool {
 
 // Whether a file has gone if these places say that `incoming` bytes need its room, and is otherwise
 // as it was.
-pub spec fn went_as_shown(
+spec fn went_as_shown(
   before: State,
   after: State,
   id: Text,
@@ -102,16 +102,28 @@ pub spec fn went_as_shown(
   }
 }
 
+// The same, by the first `batch` places in the queue that owners were shown.
+pub spec fn followed_queue(
+  before: State,
+  after: State,
+  id: Text,
+  today: Date,
+  incoming: Int,
+  batch: Size,
+) -> Bool {
+  if removal_queue(before, today) returns shown {
+    went_as_shown(before, after, id, shown.first_items(batch), incoming)
+  }
+}
+
 // Removes lingering files until `incoming` more bytes fit. Returns false if it stopped at
 // `max_removals`, and so has to be called again in another change.
 pub fn make_room(edit state: State, today: Date, incoming: Size, max_removals: Size) -> Bool {
   claim only_lingerers_went(old state, state, today)
 
   // Just those files go whose room is needed, by the queue that their owners are shown.
-  claim if removal_queue(old state, today) returns shown {
-    every id: Text {
-      went_as_shown(old state, state, id, shown.first_items(max_removals), incoming)
-    }
+  claim every id: Text {
+    followed_queue(old state, state, id, today, incoming, max_removals)
   }
 
   claim state.promises_no_more(old state)

@@ -49,20 +49,19 @@ fn try_capacity(edit state: State, today: Date, bytes: ByteCount) -> Date? {
     }
   }
 
-  // Files go only as the queue says for the new capacity.
-  claim if lingering.removal_queue(State { ..old state, capacity: bytes }, today) returns shown {
+  // Unless a day wouldn't fit, just those files go that the queue says for the new capacity.
+  claim if succeeds and result is not none {
+    identical(state, old state)
+  } else {
     every id: Text {
-      identical(state.files.row(id), (old state).files.row(id))
-        or lingering.went_as_shown(old state, state, id, shown.first_items(batches.for_capacity), 0)
-    }
-  }
-
-  // And if the capacity is set, all of those do go.
-  claim if succeeds and result is none {
-    if lingering.removal_queue(State { ..old state, capacity: bytes }, today) returns shown {
-      every id: Text {
-        lingering.went_as_shown(old state, state, id, shown.first_items(batches.for_capacity), 0)
-      }
+      lingering.followed_queue(
+        State { ..old state, capacity: bytes },
+        state,
+        id,
+        today,
+        0,
+        batches.for_capacity,
+      )
     }
   }
 

@@ -77,43 +77,25 @@ fn begin_upload(
   }
 }
 
+// Whether other files went only for the first upload of the caller's own offer, and then just those
+// that the queue says for its size.
+spec fn made_just_its_room(before: State, after: State, tx: Tx, id: Text, batch: Size) -> Bool {
+  file = before.files.row(id) else return false
+  file.owner == tx.user_id and every other: Text {
+    other == id
+      or if file.stage is :offered(_) {
+        lingering.followed_queue(before, after, other, time.date(tx.now), file.size, batch)
+      } else {
+        identical(after.files.row(other), before.files.row(other))
+      }
+  }
+}
+
 // Returns none if it has only made some of the room that the file needs.
 fn try_to_begin(edit state: State, tx: Tx, id: Str, max_removals: Size) -> File? {
   claim state.promises_no_more(old state)
-
-  // Other files go only for an offer's first upload, and as the queue says for its size.
-  claim if lingering.removal_queue(old state, time.date(tx.now)) returns shown {
-    every other: Text {
-      other == id
-        or identical(state.files.row(other), (old state).files.row(other))
-        or (old state).files.row(id) is some(offer)
-          and offer.stage is :offered(_)
-          and offer.owner == tx.user_id
-          and lingering.went_as_shown(
-            old state,
-            state,
-            other,
-            shown.first_items(max_removals),
-            offer.size,
-          )
-    }
-  }
-
-  // And all of those do go.
-  claim if succeeds and (old state).files.row(id) is some(offer) and offer.stage is :offered(_) {
-    if lingering.removal_queue(old state, time.date(tx.now)) returns shown {
-      every other: Text {
-        other == id
-          or lingering.went_as_shown(
-            old state,
-            state,
-            other,
-            shown.first_items(max_removals),
-            offer.size,
-          )
-      }
-    }
-  }
+  claim fails and identical(state, old state)
+    or made_just_its_room(old state, state, tx, id, max_removals)
 
   var file = access.own_file(state, tx.user_id, id, tx.now)
 
