@@ -6,7 +6,7 @@ import server/http { Request, Response, SignedIn }
 import server/verbs { Verbs }
 import ./access
 import ./file { File }
-import ./offers { Days }
+import ./lifetimes { Days }
 import ./refusals
 import ./state { database, Lifetime, State }
 import ./units { end_of_time }
@@ -30,7 +30,7 @@ fn extend_guarantee(caller: SignedIn<Text>, request: Request, id: Str, wanted: W
 spec fn may_name(state: State, file: File, reservation: Text?, today: Date) -> Bool {
   named = reservation else return true
   has_own = state.reservations.row(file.pool) is some(own) and today <= own.last_day
-  offers.is_open(state, named, today) and (named == file.pool or not has_own)
+  state.is_open(named, today) and (named == file.pool or not has_own)
 }
 
 // Whether the reply adds to `was` the longest run of days that the stored rows leave room for.
@@ -122,8 +122,8 @@ fn try_to_extend(
     fail error.conflict("It hasn't been uploaded.", code: "not_uploaded")
   }
 
-  last_wanted = offers.last_day_wanted(today, wanted.days)
-  pool = offers.pool_for(state, wanted.reservation, today) else file.pool
+  last_wanted = lifetimes.last_day_wanted(today, wanted.days)
+  pool = lifetimes.pool_for(state, wanted.reservation, today) else file.pool
   if not state.may_draw_on(file, pool, today) {
     fail error.conflict("Its own reservation is still open.", code: "already_reserved")
   }

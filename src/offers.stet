@@ -1,12 +1,12 @@
 // Asking for a lifetime. The answer comes before any bytes are sent, and holds their room.
-import error
 import json { Json }
-import time { Date }
+import time
 import server/http { Created, Reply, Request, Response, SignedIn }
 import server/jobs
 import server/saved_state { Tx }
 import server/verbs { Verbs }
 import ./file { File, ordinary_pool, Stage }
+import ./lifetimes { Days }
 import ./refusals
 import ./state { database, Lifetime, State }
 import ./units { ByteCount, end_of_time, Name }
@@ -19,7 +19,6 @@ pub fn add_routes(edit router: http.Router<Text>) {
   })
 }
 
-pub type Days = Int where 1 <= it <= 3_650
 data Wanted is Json { name: Name, size: ByteCount, days: Days, reservation: Text? }
 
 fn make_offer(caller: SignedIn<Text>, request: Request, wanted: Wanted) -> Response {
@@ -31,10 +30,6 @@ fn make_offer(caller: SignedIn<Text>, request: Request, wanted: Wanted) -> Respo
   })
 }
 
-pub spec fn is_open(state: State, reservation_id: Text, today: Date) -> Bool {
-  state.reserved_for(reservation_id, today.day_number()) > 0
-}
-
 // Returns the reply, or none if the file doesn't fit even today.
 fn add_offer(edit state: State, id: Text, owner: Text, now: Moment, wanted: Wanted) -> FileView? {
   spec first = time.date(now).day_number()
@@ -44,7 +39,7 @@ fn add_offer(edit state: State, id: Text, owner: Text, now: Moment, wanted: Want
   claim succeeds
     == (last <= end_of_time.day_number()
       and if wanted.reservation is some(flood) {
-        is_open(old state, flood, time.date(now))
+        (old state).is_open(flood, time.date(now))
       } else {
         true
       })
@@ -81,29 +76,14 @@ fn add_offer(edit state: State, id: Text, owner: Text, now: Moment, wanted: Want
   }
 
   today = time.date(now)
-  last_wanted = last_day_wanted(today, wanted.days)
-  pool = pool_for(state, wanted.reservation, today) else ordinary_pool
+  last_wanted = lifetimes.last_day_wanted(today, wanted.days)
+  pool = lifetimes.pool_for(state, wanted.reservation, today) else ordinary_pool
   Lifetime { guaranteed_through, first_unfit_day } =
     try state.offer(pool, wanted.size, today, last_wanted)
   stage = Stage.new_offer(now, guaranteed_through)
   file = File { owner, name: wanted.name, size: wanted.size, guaranteed_through, pool, stage }
   state.add_file(id, file)
   FileView { ..FileView(state, id, file, now), first_unfit_day }
-}
-
-pub fn last_day_wanted(today: Date, days: Days) -> Date {
-  error.check_field("days", today.plus_days(days), "goes past the year 9999")
-}
-
-// The pool of the reservation that a request names, if it names one.
-pub fn pool_for(state: State, reservation_id: Text?, today: Date) -> Text? {
-  id = try reservation_id
-  reservation = state.reservations.get(id) else fail error.not_found("There's no such reservation.")
-  if not (reservation.first_day <= today <= reservation.last_day) {
-    fail error.conflict("That reservation isn't open today.", code: "reservation_not_open")
-  }
-
-  id
 }
 
 fn withdraw_offer(edit state: State, edit tx: Tx, id: Text) {

@@ -20,6 +20,10 @@ pub spec fn State.reserved_for(self, pool: Text, day: Int) -> Int {
   if is_open { reservation.bytes } else { 0 }
 }
 
+pub spec fn State.is_open(self, reservation_id: Text, day: Date) -> Bool {
+  @reserved_for(reservation_id, day.day_number()) > 0
+}
+
 pub spec fn State.unused_in(self, pool: Text, day: Int) -> Int {
   max(@reserved_for(pool, day) - @guaranteed_in(pool, day), 0)
 }
