@@ -129,7 +129,7 @@ fn add_pool(edit list: Shortlist, state: State, member: Text, now: Moment, day: 
     add_files(edit list, state, member, now, day, (guarantee.last_day, pool.id))
   }
 
-  bytes = pool.unused_on(day.day_number())
+  bytes = pool.usage_on(day.day_number()).reserved
   if bytes == 0 { return }
   Reservation { name, last_day, .. } =
     state.reservations.get(pool.id) else panic("only a reservation has unused room")

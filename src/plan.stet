@@ -37,16 +37,20 @@ fn Pool.guaranteed_on(self, day: Day) -> Int {
   @guarantees.sum(guarantee => if guarantee.last_day < day { 0 } else { Int(guarantee.bytes) })
 }
 
-// The part of its reservation that no guarantee is using.
-pub fn Pool.unused_on(self, day: Day) -> Int {
-  claim result == needed(self, day) - promised(@guarantees, day)
-
-  room = @reserved else return 0
-  if room.first_day <= day <= room.last_day { max(room.bytes - @guaranteed_on(day), 0) } else { 0 }
-}
-
 // `reserved` is the reserved room that no guarantee is using.
 pub data Usage { guaranteed: Int = 0, reserved: Int = 0 }
+
+pub fn Pool.usage_on(self, day: Day) -> Usage {
+  claim result.guaranteed == promised(@guarantees, day)
+  claim result.guaranteed + result.reserved == needed(self, day)
+
+  guaranteed = @guaranteed_on(day)
+  if @reserved is some(room) and room.first_day <= day <= room.last_day {
+    Usage { guaranteed, reserved: max(room.bytes - guaranteed, 0) }
+  } else {
+    Usage { guaranteed }
+  }
+}
 
 pub fn Plan.usage_on(self, day: Day) -> Usage {
   claim result.guaranteed == @pools.sum(pool => promised(pool.guarantees, day))
@@ -54,11 +58,9 @@ pub fn Plan.usage_on(self, day: Day) -> Usage {
 
   var usage = Usage {}
   for pool in @pools {
-    guaranteed = pool.guaranteed_on(day)
+    Usage { guaranteed, reserved } = pool.usage_on(day)
     usage.guaranteed += guaranteed
-    if pool.reserved is some(room) and room.first_day <= day <= room.last_day {
-      usage.reserved += max(room.bytes - guaranteed, 0)
-    }
+    usage.reserved += reserved
   }
 
   usage
