@@ -161,9 +161,9 @@ test "an offer that has lapsed but isn't withdrawn yet still holds its room, as 
   state.add_file("a", offered(10, last_day: 12))
 
   hidden = Holder { kind: :file, bytes: 10, last_day: day }
-  expect largest_holders(state, "ann", now, day, 1).holders
-    == [Holder { ..hidden, id: "a", name: "q1.csv" }]
-  expect largest_holders(state, "ann", now + 1h, day, 1).holders == [hidden]
+  inquiry = Inquiry { state, member: "ann", now, day }
+  expect inquiry.largest_holders(1).holders == [Holder { ..hidden, id: "a", name: "q1.csv" }]
+  expect Inquiry { ..inquiry, now: now + 1h }.largest_holders(1).holders == [hidden]
 }
 
 test "while others draw on a reservation, each list of holders is of one moment" {

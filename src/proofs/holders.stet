@@ -1,25 +1,24 @@
 // What's true of the shortlist as holders.stet fills it.
 part of holders
 
-spec fn has_only_real(list: Shortlist, state: State, member: Text, day: Date) -> Bool {
+spec fn Inquiry.has_only_real(self, list: Shortlist) -> Bool {
   every holder in list.added() {
-    shows_only_own(state, member, holder)
-      and if state.has_true_totals() { is_real(state, day, holder) } else { true }
+    @shows_only_own(holder) and if @state.has_true_totals() { @is_real(holder) } else { true }
   }
 }
 
-spec fn has_files(list: Shortlist, state: State, day: Date, key: (Int, Text)) -> Bool {
+spec fn Inquiry.has_files(self, list: Shortlist, key: (Int, Text)) -> Bool {
   every id: Text {
-    if state.files.row(id) is some(file) and key_of(file) == key {
-      any holder in list.added() { stands_for_file(state, day, holder, id) }
+    if @state.files.row(id) is some(file) and key_of(file) == key {
+      any holder in list.added() { @stands_for_file(holder, id) }
     }
   }
 }
 
-spec fn has_pool(list: Shortlist, state: State, day: Date, pool: Pool) -> Bool {
-  (every each in pool.guarantees { has_files(list, state, day, (each.last_day, pool.id)) })
-    and if state.has_true_totals() and state.unused_in(pool.id, day.day_number()) > 0 {
-      any holder in list.added() { stands_for_reservation(state, day, holder, pool.id) }
+spec fn Inquiry.has_pool(self, list: Shortlist, pool: Pool) -> Bool {
+  (every each in pool.guarantees { @has_files(list, (each.last_day, pool.id)) })
+    and if @state.has_true_totals() and @state.unused_in(pool.id, @day.day_number()) > 0 {
+      any holder in list.added() { @stands_for_reservation(holder, pool.id) }
     } else {
       true
     }
