@@ -1,6 +1,6 @@
 // Files past their guarantee stay until their room is needed. Owners see the same queue that
 // removals follow.
-part lingerers
+part removal_candidates
 
 import error
 import time { Date }

@@ -1,4 +1,4 @@
-// Finds the lingering files in the store, for ranking.
+// Finds the lingering files in the store, for lingering.stet to rank.
 part of lingering
 
 spec fn described(state: State, id: Text, today: Date) -> Lingerer {
