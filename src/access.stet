@@ -1,4 +1,6 @@
-// Who may reach a file. Handlers look files up by id only through these functions.
+// Who may reach a file. A handler goes through these functions before it shows, sends or changes
+// the file that a request names. A transfer also reads its file's row directly, but only to learn
+// whether the file has gone or another upload has taken over.
 import error
 import server/attachments
 import ./file { File }

@@ -17,7 +17,7 @@ fn queued_ids(owner: TestClient) -> List<Text> {
   ids
 }
 
-test "a file is safe to the end of its last day, and then lingers until bytes arrive" {
+test "a file is safe through its last day, and lingers until an upload that needs its room begins" {
   with_server(() => {
     (ann, bob) = (new_member("ann"), new_member("bob"))
     id = store(ann, size: 100, days: 1)

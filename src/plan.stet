@@ -3,7 +3,7 @@ import time
 
 pub type Day = time.DayNumber
 
-// Bytes that have to be kept from now until the end of `last_day`.
+// Bytes that have to be kept from the plan's first day until the end of `last_day`.
 pub data Guarantee { bytes: Size, last_day: Day }
 
 pub data Reserved { bytes: Size, first_day: Day, last_day: Day }
@@ -151,13 +151,13 @@ fn Plan.with_guarantee(self, pool: Size, guarantee: Guarantee) -> Plan {
   plan
 }
 
-// Finds how much of `wanted` can be promised from `today` on, in the pool at that position.
-pub fn Plan.offer(self, pool: Size, today: Day, wanted: Guarantee) -> Offer? {
-  require pool < @pools.size and today <= wanted.last_day
-  claim (result is none) == not has_room(self, @pools[pool], wanted.bytes, today)
+// Finds how much of `wanted` the pool at that position can promise, beginning on the day `from`.
+pub fn Plan.offer(self, pool: Size, from: Day, wanted: Guarantee) -> Offer? {
+  require pool < @pools.size and from <= wanted.last_day
+  claim (result is none) == not has_room(self, @pools[pool], wanted.bytes, from)
   claim if result is some(offer) {
-    today <= offer.last_day <= wanted.last_day
-      and every day in today..=offer.last_day { has_room(self, @pools[pool], wanted.bytes, day) }
+    from <= offer.last_day <= wanted.last_day
+      and every day in from..=offer.last_day { has_room(self, @pools[pool], wanted.bytes, day) }
   }
 
   // It's all that was wanted, or else it names the next day, which wouldn't fit.
@@ -171,19 +171,19 @@ pub fn Plan.offer(self, pool: Size, today: Day, wanted: Guarantee) -> Offer? {
   }
 
   // A flood is never turned away from its own room, whatever else has been promised.
-  claim if is_inside_reservation(@pools[pool], today, wanted)
-      and every day in today..=wanted.last_day { fits(self, day) } {
+  claim if is_inside_reservation(@pools[pool], from, wanted)
+      and every day in from..=wanted.last_day { fits(self, day) } {
     result is some(offer) and offer.last_day == wanted.last_day
   }
 
-  unfit = @with_guarantee(pool, wanted).first_overfull_day(today, wanted.last_day)
+  unfit = @with_guarantee(pool, wanted).first_overfull_day(from, wanted.last_day)
     else return Offer { last_day: wanted.last_day }
-  if unfit == today { none } else { Offer { last_day: unfit - 1, first_unfit_day: unfit } }
+  if unfit == from { none } else { Offer { last_day: unfit - 1, first_unfit_day: unfit } }
 }
 
-spec fn is_inside_reservation(pool: Pool, today: Int, wanted: Guarantee) -> Bool {
+spec fn is_inside_reservation(pool: Pool, from: Int, wanted: Guarantee) -> Bool {
   pool.reserved is some(room)
-    and room.first_day <= today
+    and room.first_day <= from
     and wanted.last_day <= room.last_day
-    and promised(pool.guarantees, today) + wanted.bytes <= room.bytes
+    and promised(pool.guarantees, from) + wanted.bytes <= room.bytes
 }

@@ -84,30 +84,30 @@ pub spec fn State.has_true_totals(self) -> Bool {
 
 fn State.indexed_total(self, key: (Int, Text)) -> Size { @files.sum_by(it => it.guarantee, key) }
 
-// Those that are open or still to come, with their ids.
-pub fn State.current_reservations(self, today: Date) -> List<(Text, Reservation)> {
+// Those that are open on the day `from` or come after it, with their ids.
+pub fn State.reservations_from(self, from: Date) -> List<(Text, Reservation)> {
   claim every (id, reservation) in result { identical(@reservations.row(id), some(reservation)) }
   claim every id: Text {
-    if @reservations.row(id) is some(row) and row.last_day.day_number() >= today.day_number() {
+    if @reservations.row(id) is some(row) and row.last_day.day_number() >= from.day_number() {
       any (found, _) in result { found == id }
     }
   }
 
-  @reservations.all_by(it => it.last_day).from(today.day_number()).to_list()
+  @reservations.all_by(it => it.last_day).from(from.day_number()).to_list()
 }
 
-// A pool for each current reservation and the one that's named, with no guarantees yet.
-fn State.empty_pools(self, today: Date, named: Text) -> Map<Text, Pool> {
+// A pool for each of those reservations and the one that's named, with no guarantees yet.
+fn State.empty_pools(self, from: Date, named: Text) -> Map<Text, Pool> {
   claim every id, pool in result { pool.id == id and pool.guarantees.is_empty() }
   claim every id: Text, day: Int {
-    if day >= today.day_number() {
+    if day >= from.day_number() {
       set_aside(result.get(id)?.reserved, day) == @reserved_for(id, day)
     }
   }
 
   var pools = Map<Text, Pool>()
   pools[named] = Pool { id: named }
-  current = @current_reservations(today)
+  current = @reservations_from(from)
   for done, (id, Reservation { bytes, first_day, last_day, .. }) in current {
     invariant every key: Text, day: Int {
       set_aside(pools.get(key)?.reserved, day)
@@ -131,15 +131,15 @@ fn State.empty_pools(self, today: Date, named: Text) -> Map<Text, Pool> {
 }
 
 // These two step through the keys of the index of guarantees, and skip none.
-fn State.first_key_from(self, today: Date) -> (Int, Text)? {
-  claim if result is some(first) { first.0 >= today.day_number() }
+fn State.first_key_from(self, from: Date) -> (Int, Text)? {
+  claim if result is some(first) { first.0 >= from.day_number() }
   claim every id: Text {
-    if @files.row(id) is some(file) and key_of(file).0 >= today.day_number() {
+    if @files.row(id) is some(file) and key_of(file).0 >= from.day_number() {
       result is some(first) and first <= key_of(file)
     }
   }
 
-  files = @files.all_by(it => it.guarantee).from(today.day_number()).limit(1).values()
+  files = @files.all_by(it => it.guarantee).from(from.day_number()).limit(1).values()
   if files.is_empty() { none } else { (files[0].guaranteed_through.day_number(), files[0].pool) }
 }
 
@@ -167,10 +167,10 @@ pub spec fn matches_rows(state: State, pool: Pool, day: Int) -> Bool {
     and set_aside(pool.reserved, day) == state.reserved_for(pool.id, day)
 }
 
-// Whether each of a pool's guarantees stands for its files that end on one day, from `today` on.
-pub spec fn has_own_totals(state: State, pool: Pool, today: Int) -> Bool {
+// Whether each of a pool's guarantees stands for its files that end on one day, `from` or later.
+pub spec fn has_own_totals(state: State, pool: Pool, from: Int) -> Bool {
   every each in pool.guarantees {
-    today <= each.last_day
+    from <= each.last_day
       and (not state.has_true_totals()
         or each.bytes == sizes_with_key(state, (each.last_day, pool.id)))
   }
@@ -180,54 +180,54 @@ pub spec fn has_guarantee_for(pool: Pool, file: File) -> Bool {
   pool.id == file.pool and any each in pool.guarantees { each.last_day == key_of(file).0 }
 }
 
-// All that's promised for today or later. It says nothing true of earlier days. It has the pool
-// `including`, even if nothing is promised in that one.
-pub fn State.plan(self, today: Date, including: Text = ordinary_pool) -> Plan {
+// All that's promised for the day `from` or later. It says nothing true of earlier days. It has the
+// pool `including`, even if nothing is promised in that one.
+pub fn State.plan(self, from: Date, including: Text = ordinary_pool) -> Plan {
   claim result.capacity == @capacity
   claim if @has_true_totals() {
     every day: Int {
-      if day >= today.day_number() { is_true_on(self, result, day) }
+      if day >= from.day_number() { is_true_on(self, result, day) }
     }
   }
 
-  claim every pool in result.pools { has_own_totals(self, pool, today.day_number()) }
+  claim every pool in result.pools { has_own_totals(self, pool, from.day_number()) }
   claim every id: Text {
-    if @files.row(id) is some(file) and key_of(file).0 >= today.day_number() {
+    if @files.row(id) is some(file) and key_of(file).0 >= from.day_number() {
       any pool in result.pools { has_guarantee_for(pool, file) }
     }
   }
 
   claim every id: Text {
-    if @reserved_for(id, today.day_number()) > 0 {
+    if @reserved_for(id, from.day_number()) > 0 {
       any pool in result.pools { pool.id == id }
     }
   }
 
-  var pools = @empty_pools(today, including)
+  var pools = @empty_pools(from, including)
 
   // This hops from one of the index's totals to the next, so a flood of files doesn't slow it.
-  var next = @first_key_from(today)
+  var next = @first_key_from(from)
   while next is some(key) {
     invariant every id, pool in pools { pool.id == id }
     invariant every id: Text, day: Int {
-      if day >= today.day_number() {
+      if day >= from.day_number() {
         set_aside(pools.get(id)?.reserved, day) == @reserved_for(id, day)
       }
     }
 
     invariant if @has_true_totals() {
       every id: Text, day: Int {
-        if day >= today.day_number() {
+        if day >= from.day_number() {
           promised_in(pools, id, day) == guaranteed_before(self, next, id, day)
         }
       }
     }
 
-    invariant if next is some(first) { first.0 >= today.day_number() }
-    invariant every _, pool in pools { has_own_totals(self, pool, today.day_number()) }
+    invariant if next is some(first) { first.0 >= from.day_number() }
+    invariant every _, pool in pools { has_own_totals(self, pool, from.day_number()) }
     invariant every id: Text {
       if @files.row(id) is some(file)
-          and key_of(file).0 >= today.day_number()
+          and key_of(file).0 >= from.day_number()
           and is_before(file, next) {
         pools.get(file.pool) is some(pool) and has_guarantee_for(pool, file)
       }
@@ -251,9 +251,9 @@ pub fn State.plan(self, today: Date, including: Text = ordinary_pool) -> Plan {
 
   plan = Plan { capacity: @capacity, pools: pools.values() }
   prove every day: Int {
-    if @has_true_totals() and day >= today.day_number() { is_true_on(self, plan, day) }
+    if @has_true_totals() and day >= from.day_number() { is_true_on(self, plan, day) }
   } by {
-    if @has_true_totals() and day >= today.day_number() { pools_add_up(self, pools, day) }
+    if @has_true_totals() and day >= from.day_number() { pools_add_up(self, pools, day) }
   }
 
   plan
@@ -267,13 +267,13 @@ pub spec fn State.is_longest(
   self,
   pool: Text,
   bytes: Int,
-  today: Int,
+  from: Int,
   last_wanted: Int,
   lifetime: Lifetime,
 ) -> Bool {
   last = lifetime.guaranteed_through.day_number()
-  today <= last <= last_wanted
-    and (every day in today..=last { @has_room(pool, bytes, day) })
+  from <= last <= last_wanted
+    and (every day in from..=last { @has_room(pool, bytes, day) })
     and match lifetime.first_unfit_day {
       none => last == last_wanted
       some(unfit) => unfit.day_number() == last + 1

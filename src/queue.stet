@@ -3,7 +3,7 @@ import ./units { ByteCount }
 
 pub data Lingerer { id: Text, size: ByteCount, recent_downloads: Size }
 
-// The file goes once more than `headroom` bytes arrive, so a negative one means now.
+// The file goes once uploads of more than `headroom` bytes have begun, so a negative one means now.
 pub data Place { id: Text, headroom: Int }
 
 spec fn is_no_more_wanted_per_byte(a: Lingerer, b: Lingerer) -> Bool {

@@ -93,7 +93,7 @@ fn add_reservation(admin: Staff<Text>, request: Request, new: NewReservation) ->
   database.write(request, admin, (state, tx) => {
     today = time.date(tx.now)
     error.check(first_day >= today, "first_day has passed", code: "bad_days")
-    if state.current_reservations(today).size >= max_current_reservations {
+    if state.reservations_from(today).size >= max_current_reservations {
       fail error.conflict("There are too many reservations.", code: "too_many_reservations")
     }
 
@@ -127,7 +127,7 @@ data Reservations is Json { reservations: List<ReservationView> }
 
 fn list_reservations(_: SignedIn<Text>, request: Request) -> Reservations {
   today = time.date(Clock.now())
-  current = database.read(request, state => state.current_reservations(today))
+  current = database.read(request, state => state.reservations_from(today))
   Reservations { reservations: current.map(((id, reservation)) => view(id, reservation)) }
 }
 

@@ -1,7 +1,7 @@
 // The rules that every change to the stored data has to pass. state.tests breaks each on purpose.
 part of state
 
-const max_files_per_member = 10_000  // Lingering files don't count.
+const max_promised_files_per_member = 10_000
 
 pub State is saved_state.Stored {
   keeps_members = true
@@ -100,7 +100,7 @@ fn are_within_quota(before: State, after: State, today: Date) -> Bool {
   after.files.all_new_values(
     before.files,
     file => (file.owner, file.lingers(today)),
-    ((owner, _)) => after.promised_file_count(owner, today) <= max_files_per_member,
+    ((owner, _)) => after.promised_file_count(owner, today) <= max_promised_files_per_member,
   )
 }
 

@@ -43,7 +43,7 @@ test "a guarantee fits on each of its days" {
   expect not is_allowed(before, "ann", state => state.files.put("a", offered(41, 20)))
 }
 
-test "a member has at most 10,000 files" {
+test "a member has at most 10,000 files that aren't lingering" {
   var before = State { capacity: 20_000 }
   for i in 0..9_999 { before.files.put("{i}", offered(1, 10)) }
   expect is_allowed(before, "ann", state => state.files.put("a", offered(1, 10)))
