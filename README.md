@@ -1,43 +1,33 @@
 # Temporary files with honest expiry
 
-An HTTP host for huge, short-lived files. It projects disk use day by day, and guarantees each
-upload the longest lifetime that fits around the room reserved for floods, such as a quarter's end.
-Afterward a file lingers until its room is needed, and the least downloaded per byte go first.
+This is an HTTP server on which analysts pass around huge exports that matter for days or weeks. It
+works out how full its disk will be on each day to come, and guarantees each file a date until which
+it will be kept. Only the file's owner can remove it before that date has ended.
 
-## Running it
+## Store an export, and have a colleague save it
+
+Build the server, and start it with an administrator's name and password.
 
     stet build
     ADMIN_NAME=boss ADMIN_PASSWORD='a long password' tmp/main
 
-It listens on `HOST` and `PORT` (127.0.0.1:8080), and keeps everything in the folder `DATA` (data).
-Its capacity is 0 until the administrator sets it. Set it somewhat below what the disk holds: it
-counts only files' bytes. A removed file's take a moment to be freed, once its downloads have been
-broken off, and each abandoned attempt at an upload keeps its own for up to 5 s. Each file also
-takes a block of the disk and a row in memory, and any number may linger, so very many tiny files
-can fill the disk or memory before the capacity is reached.
-
-These commands are for a shell on Linux, with curl and jq.
+Then run these commands in another shell. They need Linux, curl and jq.
 
     api=127.0.0.1:8080
     log_in() { curl -s $api/login --json "$1" | jq -r '"Authorization: Bearer " + .token'; }
-    day() { date -u -d "+$1 days" +%F; }
 
-    # The administrator sets the capacity, reserves room for a flood, and adds an analyst.
+    # The administrator lets the server hold 100 bytes, and adds two members.
     boss=$(log_in '{"name": "boss", "password": "a long password"}')
     curl -H "$boss" $api/capacity -X PUT --json '{"bytes": 100}'
-    flood=$(curl -s -H "$boss" $api/reservations \
-      --json '{"name": "Q1", "bytes": 95, "first_day": "'$(day 10)'", "last_day": "'$(day 20)'"}')
     curl -H "$boss" $api/members --json '{"name": "ann", "password": "her first password"}'
-
-    # Ann asks for 30 days. She's offered 9, and told that the tenth wouldn't fit.
+    curl -H "$boss" $api/members --json '{"name": "bob", "password": "his first password"}'
     ann=$(log_in '{"name": "ann", "password": "her first password"}')
-    offer=$(curl -s -H "$ann" $api/files --json '{"name": "sales.csv", "size": 11, "days": 30}')
-    echo "$offer" | jq '{guaranteed_through, first_unfit_day}'
+    bob=$(log_in '{"name": "bob", "password": "his first password"}')
 
-    # She accepts by sending the bytes. Any member whom she gives the id can download them.
-    id=$(echo "$offer" | jq -r .id)
-    printf north,12345 | curl -H "$ann" $api/files/$id/content -T -
-    curl -H "$ann" $api/files/$id/content
+    # Bob asks to keep 11 bytes for a week, sends them, and gives Ann the file's id.
+    wanted='{"name": "sales.csv", "size": 11, "days": 7}'
+    id=$(curl -s -H "$bob" $api/files --json "$wanted" | jq -r .id)
+    printf north,12345 | curl -H "$bob" $api/files/$id/content -T -
 
     # These save it, or resume a copy that was broken off. Asking for the ETag isn't a download.
     # The copy is named by its id until it's whole, which it may be already.
@@ -49,12 +39,56 @@ These commands are for a shell on Linux, with curl and jq.
       mv -fT $part sales.csv
     ) 9>> $part
 
+Ann now has sales.csv, which holds `north,12345`.
+
+## How the room is shared
+
+The **capacity** is the number of bytes that the administrator lets the server hold.
+
+An **offer** is the server's answer when you ask to keep a file for some days. It gives the longest
+lifetime that fits, up to what you asked for, and if that's shorter, it names the first day that
+wouldn't fit. It holds the room for an hour, and you accept it by sending the file. The file is then
+**guaranteed** through the date in the offer, and you can ask for an **extension** of that date.
+
+A **reservation** is room that the administrator sets aside for a range of days, for a flood of
+uploads such as the one at a quarter's end. On those days it's open, and only a file that names it
+can use its room.
+
+A file is **lingering** once its guarantee has ended. It can still be downloaded, and stays until an
+upload or a lower capacity needs its room. Everyone's lingering files are in one queue, and those
+with the fewest recent downloads per byte go first.
+
+A lingering file's **headroom** is the empty room plus the sizes of the files ahead of it in the
+queue. The file goes as soon as uploads of more than that many bytes have begun.
+
+These commands carry on from the ones above, and show a reservation cutting an offer short.
+
+    # The administrator reserves 95 of the 100 bytes, beginning ten days from now.
+    day() { date -u -d "+$1 days" +%F; }
+    flood=$(curl -s -H "$boss" $api/reservations \
+      --json '{"name": "Q1", "bytes": 95, "first_day": "'$(day 10)'", "last_day": "'$(day 20)'"}')
+
+    # Ann asks for 30 days. She's offered 9, and told that the tenth wouldn't fit. She accepts.
+    offer=$(curl -s -H "$ann" $api/files --json '{"name": "south.csv", "size": 11, "days": 30}')
+    echo "$offer" | jq '{guaranteed_through, first_unfit_day}'
+    id=$(echo "$offer" | jq -r .id)
+    printf south,67890 | curl -H "$ann" $api/files/$id/content -T -
+
     # She sees what's in the way on the tenth day.
     curl -s -H "$ann" "$api/holders?day=$(day 10)" | jq -c '.holders[] | {kind, name, bytes}'
 
     # The flood is called off, so she asks for her 30 days again, and gets them under the same id.
     curl -H "$boss" $api/reservations/$(echo "$flood" | jq -r .id) -X DELETE
     curl -s -H "$ann" $api/files/$id/extend --json '{"days": 30}' | jq .guaranteed_through
+
+## Running the server
+
+The server listens on `HOST` and `PORT` (127.0.0.1:8080), and keeps everything in the folder `DATA`
+(data). Its capacity is 0 until the administrator sets it.
+
+Set the capacity somewhat below what the disk holds, because it counts only files' bytes. A removed
+file's bytes take a moment to be freed, once its downloads have been broken off, and each abandoned
+attempt at an upload keeps its own for up to 5 s.
 
 ## The API
 
@@ -68,7 +102,7 @@ Sizes are in bytes. Days are UTC dates, and a range includes both ends.
 | `POST /files/:id/extend` `{days, reservation?}` | Guarantees your uploaded file, even a lingering one, through today plus `days` or as near as fits, with `first_unfit_day` as in an offer. The date never moves earlier. If it gains a day, the file draws on the reservation that's named |
 | `GET /files?from&limit`, `GET /files/:id` | Your files, whose `status` is `offered`, `uploading`, `guaranteed` or `lingering`. Pass a page's `next` as `from` |
 | `DELETE /files/:id` | Deletes your file, or declines your offer |
-| `GET /next-to-go?limit` | Your lingering files, first to go first, with each one's `position` among everyone's. A file goes as soon as uploads of more than its `headroom` bytes have begun |
+| `GET /next-to-go?limit` | Your lingering files, first to go first, with each one's `headroom`, and its `position` among everyone's |
 | `GET /forecast?from&days` | The `guaranteed`, unused `reserved` and `free` bytes on each of up to 366 days, and the bytes `on_disk` now |
 | `GET /holders?day&limit` | What holds the room on `day` (today unless it's given), most `bytes` first: each `file` that's guaranteed or offered through it, and what's unused of each `reservation`. Each of the `holders` has `kind`, `id`, `name`, `bytes` and `last_day`, but another member's file has a null `id` and `name`. It lists 10, or a `limit` of up to 1,000, and `other_bytes` is the sum of the rest |
 | `GET /reservations` | Those that are open or still to come. While one is open, a file draws on its room by naming its id |
