@@ -123,95 +123,90 @@ An error is `{error, message}`. A file that doesn't fit even today gets 409 `no_
 `first_unfit_day`, and so does a reservation or a capacity that would break an earlier promise.
 NOTES.md has the finer rules.
 
+## Limits
+
+- A pause of about 75 s in reading breaks off a download, which can be resumed.
+- The data folder is what to back up, and damage to it isn't always noticed at startup. With part of
+  its journal or its stored files missing, the server can start and pass its check at `/healthz`,
+  while guaranteed files get 404 or 503.
+- Ranking takes memory for each lingering file, so `GET /next-to-go` can be refused with a very long
+  queue. It was refused with 2,500,000 files.
+- When memory is nearly full, an offered upload may get 503. It can be sent again by its deadline.
+- A file takes only its own bytes of the capacity, but also a block of the disk and a row in memory.
+  Any number may linger, so very many tiny files can fill the disk or memory before the capacity is
+  reached, and uploads then get 507.
+- Members are trusted to share. One of them can hold all the room for ten years, clear out the
+  lingering files with an upload that never sends a byte, or move a file to the back of the queue by
+  downloading its first byte again and again.
+- A forgotten password can only be cured by removing the member and adding them again. Nobody can
+  then delete or extend their files, not even the new account with the same name.
+
 ## What's proved, and what's only tested
 
-The proofs take the store's word for how its tables work, and go by the machine's clock. Those about
-capacity also suppose that the totals in the store's indexes are right, which is only tested. They
-cover how an answer is worked out, and not the HTTP around it. Signing in, reading a request, passing
-on who asked for what and when, and sending the reply are only tested.
+The proofs take the store's word for how its tables work, and go by the machine's clock and the sizes
+in files' records. Those about room also suppose that the totals in the store's indexes are right,
+which is only tested. They cover how an answer is worked out, and not the HTTP around it.
 
-**Proved of every route and job,** and also checked at each change:
-- None removes or changes an uploaded file's record before its guaranteed day has ended, except that
-  its owner may remove it, or move that day later and name a reservation in doing so.
-- None takes a day's guarantees and reservations over capacity, from today on. A clock that's set
-  back can, by reviving guarantees.
-- Only an administrator changes the capacity or the reservations.
+These are **proved:**
+- **Guarantees are kept.** No route or job removes or changes an uploaded file's record before its
+  guaranteed day has ended, except that its owner may remove it, or move that day later and name a
+  reservation in doing so.
+- **Room isn't promised twice.** No route or job takes a day's guarantees and reservations over
+  capacity, from today on, though a clock that's set back can. Only an administrator changes the
+  capacity or the reservations.
+- **An offer or an extension is the longest that fits,** up to what was asked for, and the date in
+  the reply is the one that's saved. A shorter one names the next day, which wouldn't fit, and a
+  file gets `no_room` only if today doesn't fit. An offer that stays within a reservation's unused
+  room and its days gets its whole lifetime, as long as those days were within capacity before.
+- **An extension harms nobody.** Only the owner of an uploaded file gets one, and its date never
+  moves earlier. It changes only that file's date and reservation, and takes no room from another
+  file or from a reservation that the file doesn't name.
+- **Files go in the order shown.** The queue has every lingering file and no other, with fewer
+  recent downloads per byte first, and `GET /next-to-go` shows yours at their places in it, up to
+  its `limit`. An upload removes just those whose headroom is less than its size, a batch at a
+  time, and a change of capacity just those whose headroom it takes below 0. A download that's
+  counted is recent on that day and the six after.
+- **A day's holders are real, and add up** with `other_bytes` to that day's guarantees and unused
+  reservations. They're in order, and one is left off only if the list is at its `limit` and has
+  none with fewer bytes.
+- **Your files are your own.** `GET /files` and `GET /next-to-go` list only your files,
+  `GET /holders` gives a file's id and name only if it's yours, and the lookup behind showing,
+  uploading, extending and deleting one finds only your own.
 
-**Proved of offers,** against all the stored files and reservations:
-- An offer fits on each of its days, and is the longest that does, up to what was asked for. A
-  shorter one names the first day that wouldn't fit, and a file gets `no_room` only if today doesn't
-  fit. The guarantee that's saved is the one in the reply.
-- A file that names a reservation, and stays within its unused room and its days, gets its whole
-  lifetime, as long as those days were within capacity before.
+Two more rules are **checked at each change,** which is refused otherwise. The files on disk have to
+fit, and no offer or extension may take a member over 10,000 offers, uploads and guaranteed files.
 
-**Proved of extensions,** against all the stored files and reservations:
-- Only the owner of an uploaded file gets one. A reservation that it names has to be open today, and
-  a file can't leave its own for another until that has ended or been canceled.
-- It fits on each day that it adds, and is the longest that does, up to what was asked for. A
-  shorter one names the next day, which wouldn't fit, and only a lingering file that doesn't fit
-  today gets `no_room`. The date that's saved is the one in the reply, and is never earlier.
-- It changes only that file's date and reservation, and nothing at all if no day is gained. It takes
-  no room from another file, or from a reservation that the file doesn't name.
+Everything else is **only tested,** including:
+- accounts and sessions, reading a request and sending its reply, and which error a refusal gets
+- who can download what, which bytes a range gets, which downloads count, and saving their counts
+- that nothing else in a reply gives away a file's id, name, contents or owner
+- the forecast, and that your own holders show their ids and names
+- that each holder is counted just once, since the proofs can't tell apart other members' files that
+  have the same size and last day
+- that an offer lapses just at its deadline, and which files count toward the 10,000
+- that a refused reservation or capacity names the *first* day that wouldn't fit
+- the amount of empty room, the order of ties in the queue, and that no file is queued twice
+- that an upload gets all the room that it needs, and that nothing else removes a lingering file
+  unless its owner deletes it
+- everything about the real disk, and surviving crashes, disk faults and simultaneous callers
 
-Which error a refused one gets, and that the file's downloads go on, are only tested.
-
-**Proved of lingering files:**
-- The queue has every lingering file and no other, with fewer recent downloads per byte first. A
-  file's headroom is the empty room plus the files ahead of it.
-- As an upload begins, it removes just the files whose headroom is less than its size, a batch at
-  a time. A change of capacity removes just those whose headroom it takes below 0. Neither removes a
-  guaranteed file, not even the uploader's own.
-- `GET /next-to-go` shows your files at their places in the same queue, and leaves none out, up to
-  its `limit`.
-- A download that's counted is recent on that day and the six after.
-
-These are only tested:
-- that nothing else removes a lingering file, unless its owner deletes it
-- that an upload gets all the room that it needs, how long that takes, and that it removes nothing
-  if it's refused for its headers
-- the amount of empty room, the order of ties, and that no file is queued twice
-- which downloads count, and saving their counts or taking one back
-
-**Proved of a day's holders,** against all the stored files and reservations:
-- Their bytes and `other_bytes` add up to that day's guarantees and unused reservations.
-- Each is a file that's guaranteed through that day or a reservation with room unused on it, with
-  the right bytes and last day, and they're in order.
-- One is left off only if the list is at its `limit`, and has none with fewer bytes.
-
-That the forecast's reply has the same total, that your own files do show their ids and names, and
-that each holder is counted just once are only tested. The proofs can't tell apart other members'
-files that have the same size and last day.
-
-**Proved of privacy:** `GET /files` and `GET /next-to-go` list only your own files, `GET /holders`
-gives a file's id and name only if it's yours, and the lookup behind showing, uploading, extending
-and deleting one finds only your own. That nothing else in a reply gives away a file's id, name,
-contents or owner is only tested, mostly by playing a scene with two different secrets and comparing
-what others are sent.
-
-**Checked at each change,** which is refused otherwise: that the files on disk fit, and that no
-offer or extension takes a member over 10,000 offers, uploads and guaranteed files.
-
-**Only tested,** besides those: adding and removing members, when sessions end, the forecast, that
-an offer stays until its deadline and then lapses, who can download what, which bytes a range gets,
-which files count toward the 10,000, and that a refused reservation or capacity names the *first*
-day that wouldn't fit.
-
-The proofs count the sizes in files' records, so everything about the real disk is only tested too:
-that just a removed file's downloads are broken off or get 404, that an upload waits for removed
-bytes to be freed, and that files and offers survive crashes, disk faults and simultaneous callers.
-
-Generated weeks with two members, failed uploads, extensions, ranges and restarts are compared with
-a plain model. Three overlapping uploads are tried in every order of their changes. On the built
-server, test/huge_file.sh uploads, resumes and breaks off 2 GiB, test/deletion_race.sh races 3,600
-downloads with deletions, test/longest_extension.sh extends a file by ten years at the limits,
-test/many_holders.sh lists the largest of 30,100 holders, and test/saving_exports.sh runs the
-commands above for saving a download. slow/many_downloaded.sh, which is run by hand, has an upload
-clear 570,000 downloaded files.
+`stet prove` checks the proofs, and `stet test --scripts` runs the tests. They compare generated
+weeks of use with a plain model, and the scripts in test/ give the built server this page's commands,
+a file of 2 GiB, and the largest requests. The scripts in slow/ take minutes, and are run by hand.
+A full disk has only been simulated, and restoring a backup has no test.
 
 ## The code
 
-In src/, plan.stet projects disk use, queue.stet ranks lingering files and shortlist.stet ranks a
-day's holders, all on plain values. state.stet has the stored data and its rules, promises.stet
-makes the plan from it, and lingering.stet and lingerers.stet make the queue from it and remove
-files. The routes are in accounts, room, holders, offers, extensions, transfers and owners, and
-disk.stet waits for room on the real disk.
+| In src/ | What it does |
+|-|-|
+| accounts, room, holders, offers, extensions, uploads, downloads, owners | These are the routes. |
+| state, rules | These have the stored data, and the rules that every change to it has to pass. |
+| plan, promises | The first projects disk use, and the second makes its plan from the stored data. |
+| lifetimes | This checks the days and the reservation that an offer or an extension asks for. |
+| queue, tally, shortlist | These rank lingering files, count downloads and rank a day's holders. |
+| lingering, removal_candidates, batches | These make the queue from the stored data, and remove files by it. |
+| access | This says who may reach a file. |
+| disk | This waits for room on the real disk. |
+| workarounds | This finds out what the server library has no direct way to tell. |
+
+The tests share their helpers in samples.tests, scenes.tests, connections.tests and test/helpers.sh.
