@@ -92,13 +92,14 @@ attempt at an upload keeps its own for up to 5 s.
 
 ## The API
 
-Sizes are in bytes. Days are UTC dates, and a range includes both ends.
+Sizes are in bytes. Days are UTC dates, a range includes both ends, and a guarantee lasts to the end
+of its last day. Only the administrator makes accounts, and every request below but a login needs one.
 
 | A member's request | What it does |
 |-|-|
 | `POST /files` `{name, size, days, reservation?}` | Offers a lifetime, and holds its room. `guaranteed_through` is today plus `days`, or else earlier, and then `first_unfit_day` is the day after it |
 | `PUT /files/:id/content` | Takes up the offer. The body has to be `size` bytes, begin within an hour, and end within a day of beginning. `upload_by` is the deadline that applies now |
-| `GET /files/:id/content` | Downloads anyone's file. To resume, send `Range` along with the ETag in `If-Range`, as above. It's broken off if the file is removed |
+| `GET /files/:id/content` | Downloads anyone's file, if you have its id. To resume, send `Range` along with the ETag in `If-Range`, as above. It's broken off if the file is removed |
 | `POST /files/:id/extend` `{days, reservation?}` | Guarantees your uploaded file, even a lingering one, through today plus `days` or as near as fits, with `first_unfit_day` as in an offer. The date never moves earlier. If it gains a day, the file draws on the reservation that's named |
 | `GET /files?from&limit`, `GET /files/:id` | Your files, whose `status` is `offered`, `uploading`, `guaranteed` or `lingering`. Pass a page's `next` as `from` |
 | `DELETE /files/:id` | Deletes your file, or declines your offer |
