@@ -56,7 +56,8 @@ can use its room.
 
 A file is **lingering** once its guarantee has ended. It can still be downloaded, and stays until an
 upload or a lower capacity needs its room. Everyone's lingering files are in one queue, and those
-with the fewest recent downloads per byte go first.
+with the fewest recent downloads per byte go first. A download is recent if it was counted today or
+in the six days before.
 
 A lingering file's **headroom** is the empty room plus the sizes of the files ahead of it in the
 queue. The file goes as soon as uploads of more than that many bytes have begun.
@@ -93,7 +94,8 @@ attempt at an upload keeps its own for up to 5 s.
 ## The API
 
 Sizes are in bytes. Days are UTC dates, a range includes both ends, and a guarantee lasts to the end
-of its last day. Only the administrator makes accounts, and every request below but a login needs one.
+of its last day. The administrator makes each account. Each request below needs you to be logged in,
+apart from the login itself.
 
 | A member's request | What it does |
 |-|-|
@@ -144,9 +146,9 @@ NOTES.md has the finer rules.
 
 ## What's proved, and what's only tested
 
-The proofs take the store's word for how its tables work, and go by the machine's clock and the sizes
-in files' records. Those about room also suppose that the totals in the store's indexes are right,
-which is only tested. They cover how an answer is worked out, and not the HTTP around it.
+The proofs take the store's word for how its tables work, and go by the machine's clock and the
+sizes in files' records. Those about room also suppose that the totals in the store's indexes are
+right, which is only tested. They cover how an answer is worked out, and not the HTTP around it.
 
 These are **proved:**
 - **Guarantees are kept.** No route or job removes or changes an uploaded file's record before its
@@ -159,9 +161,9 @@ These are **proved:**
   the reply is the one that's saved. A shorter one names the next day, which wouldn't fit, and a
   file gets `no_room` only if today doesn't fit. An offer that stays within a reservation's unused
   room and its days gets its whole lifetime, as long as those days were within capacity before.
-- **An extension harms nobody.** Only the owner of an uploaded file gets one, and its date never
-  moves earlier. It changes only that file's date and reservation, and takes no room from another
-  file or from a reservation that the file doesn't name.
+- **An extension changes only its own file's date and reservation.** Only the owner of an uploaded
+  file gets one, and its date never moves earlier. It takes no room from another file, or from a
+  reservation that the file doesn't name.
 - **Files go in the order shown.** The queue has every lingering file and no other, with fewer
   recent downloads per byte first, and `GET /next-to-go` shows yours at their places in it, up to
   its `limit`. An upload removes just those whose headroom is less than its size, a batch at a
@@ -177,7 +179,7 @@ These are **proved:**
 Two more rules are **checked at each change,** which is refused otherwise. The files on disk have to
 fit, and no offer or extension may take a member over 10,000 offers, uploads and guaranteed files.
 
-Everything else is **only tested,** including:
+Take everything else as **only tested,** including:
 - accounts and sessions, reading a request and sending its reply, and which error a refusal gets
 - who can download what, which bytes a range gets, which downloads count, and saving their counts
 - that nothing else in a reply gives away a file's id, name, contents or owner
@@ -192,9 +194,9 @@ Everything else is **only tested,** including:
 - everything about the real disk, and surviving crashes, disk faults and simultaneous callers
 
 `stet prove` checks the proofs, and `stet test --scripts` runs the tests. They compare generated
-weeks of use with a plain model, and the scripts in test/ give the built server this page's commands,
-a file of 2 GiB, and the largest requests. The scripts in slow/ take minutes, and are run by hand.
-A full disk has only been simulated, and restoring a backup has no test.
+weeks of use with a plain model, and the scripts in test/ give the built server this page's
+commands, a file of 2 GiB, and the largest requests. The scripts in slow/ take minutes, and are run
+by hand. A full disk has only been simulated, and restoring a backup has no test.
 
 ## The code
 
